@@ -1,0 +1,36 @@
+import ./samples { points_at, random_points, tour_of }
+
+test "a rectangle can be plotted, and a bow tie can't" {
+  rectangle = tour_of(points_at([(0, 0), (30, 0), (30, 40), (0, 40)]))
+  expect Plot(rectangle)?.tour == rectangle
+  bow_tie = tour_of(points_at([(0, 0), (30, 40), (30, 0), (0, 40)]))
+  expect find_crossings(bow_tie) == [Crossing { early: 0, late: 2 }]
+  expect Plot(bow_tie) is none
+}
+
+test "the stroke that closes the line can cross it too" {
+  tour = tour_of(points_at([(0, 0), (30, 0), (0, 40), (30, 40)]))
+  expect find_crossings(tour) == [Crossing { early: 1, late: 3 }]
+}
+
+test "a line that doubles back over itself isn't ready" {
+  expect Plot(tour_of(points_at([(0, 0), (20, 0), (10, 0), (10, 30)]))) is none
+}
+
+test "a line that passes through one spot twice isn't ready" {
+  expect Plot(tour_of(points_at([(0, 0), (5, 5), (9, 0), (9, 9), (5, 5), (0, 9)]))) is none
+}
+
+type Count = Int where 0 <= it <= 30
+
+test "the sweep finds what trying every pair does, once each" (seed: u16, count: Count) {
+  tour = tour_of(random_points(seed, count, each(6, 4000)))
+  var expected = List<(Int, Int)>()
+  for early in 0..count {
+    for late in early + 2..(if early == 0 { count - 1 } else { count }) {
+      if tour.stroke(early).meets(tour.stroke(late)) { expected.push((early, late)) }
+    }
+  }
+
+  expect find_crossings(tour).map(it => (it.early, it.late)).sorted() == expected
+}
