@@ -1,0 +1,111 @@
+// The scattered points, and the frozen areas that hold some of them still.
+import ./geometry { Point, squared_distance }
+
+pub const smallest_radius = 80
+pub const largest_radius = 1500
+
+pub type Radius = Int where smallest_radius <= it <= largest_radius
+
+// A frozen area is a circle, and includes its edge.
+pub data Area { center: Point, radius: Radius }
+
+pub fn Area.holds(self, point: Point) -> Bool {
+  squared_distance(@center, point) <= @radius * @radius
+}
+
+pub fn is_frozen(point: Point, areas: [Area]) -> Bool { areas.any(area => area.holds(point)) }
+
+pub type Stipple { pub readonly points: List<Point>, pub readonly areas: List<Area> }
+  // No two points share a spot, or the line would have to pass through it twice.
+  claim are_distinct(@points)
+
+pub spec fn are_distinct(points: [Point]) -> Bool {
+  every late in 0..points.size {
+    every early in 0..late { points[early] != points[late] }
+  }
+}
+
+// No point has left the areas, moved within them or come into them.
+pub spec fn held_still(areas: [Area], before: [Point], after: [Point]) -> Bool {
+  (every point in before {
+    if is_frozen(point, areas) { after.has(point) }
+  })
+    and every point in after {
+      if is_frozen(point, areas) { before.has(point) }
+    }
+}
+
+pub fn Stipple.new() -> Stipple { Stipple { points: [], areas: [] } }
+
+pub fn Stipple.frozen_points(self) -> List<Point> {
+  @points.filter(point => is_frozen(point, @areas))
+}
+
+pub fn Stipple.freeze(edit self, area: Area) {
+  claim @points == old @points and @areas.has(area)
+  claim every other in old @areas { @areas.has(other) }
+
+  if not @areas.has(area) { @areas.push(area) }
+}
+
+pub fn Stipple.thaw(edit self, area: Area) {
+  claim @points == old @points and not @areas.has(area)
+  claim every other in old @areas { other == area or @areas.has(other) }
+
+  @areas.retain(other => other != area)
+}
+
+// Replaces all the points that aren't frozen with those of `scattered` that fall outside the areas.
+pub fn Stipple.replace_free(edit self, scattered: [Point]) {
+  claim @areas == old @areas and held_still(@areas, old @points, @points)
+  claim every point in scattered { is_frozen(point, @areas) or @points.has(point) }
+  claim every point in @points { is_frozen(point, @areas) or scattered.has(point) }
+
+  free = scattered.filter(point => not is_frozen(point, @areas))
+  @points = without_repeats(@frozen_points() + free)
+}
+
+fn without_repeats(points: [Point]) -> List<Point> {
+  claim are_distinct(result)
+  claim every point in points { result.has(point) }
+  claim every point in result { points.has(point) }
+
+  var seen = Set<Int>(), kept = List<Point>()
+  for at, point in points {
+    invariant are_distinct(kept)
+    invariant every other: Point { seen.has(spot(other)) == kept.has(other) }
+    invariant every other in points[..at] { kept.has(other) }
+    invariant every other in kept { points.has(other) }
+
+    if seen.has(spot(point)) { continue }
+    seen.add(spot(point))
+    kept.push(point)
+  }
+
+  kept
+}
+
+// Each spot of the sheet has its own number, which a Set finds faster than it would a Point.
+fn spot(point: Point) -> Int { point.y * (geometry.sheet_width + 1) + point.x }
+
+// Moves each point to its target. A point stays where it is if it's frozen, or if its target is
+// frozen or taken.
+pub fn Stipple.move_free(edit self, targets: [Point]) {
+  require targets.size == @points.size
+  claim @areas == old @areas and held_still(@areas, old @points, @points)
+  claim @points.size == targets.size
+
+  var taken = Set.of(@points.map(spot))
+  for i, target in targets {
+    invariant @points.size == targets.size and are_distinct(@points)
+    invariant every point in @points { taken.has(spot(point)) }
+    invariant every k, before in old @points {
+      @points[k] == before or not (is_frozen(before, @areas) or is_frozen(@points[k], @areas))
+    }
+
+    if is_frozen(@points[i], @areas) or is_frozen(target, @areas) { continue }
+    if taken.has(spot(target)) { continue }
+    taken.add(spot(target))
+    @points[i] = target
+  }
+}
