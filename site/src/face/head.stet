@@ -1,6 +1,8 @@
 // The skull, with the brow, nose, cheeks and chin modeled onto its front.
 import math { pi }
+import ./eyes
 import ./loft { Corner, Mesh, loft, ring }
+import ./mouth
 import ./relief { Paint }
 import ./shapes { Vector, mix, mound, ramp, ridge }
 import ./sitting { Face, fraction }
@@ -41,7 +43,7 @@ fn modeling(x: F64, y: F64, face: Face) -> F64 {
   brow = 0.3 * mound(side - 3.0, y - 2.0, 4.2, 1.9)
   cheek = mix(0.65, 1.0, smile) * mound(side - 4.0, y + mix(3.2, 2.8, smile), 3.4, 3.6)
   chin = 0.6 * mound(x, y + 9.5, 3.0, 1.9)
-  brow + cheek + chin + nose(side, y)
+  brow + cheek + chin + nose(side, y) + eyes.modeling(x, y) + mouth.modeling(x, y, face.mouth)
 }
 
 fn nose(side: F64, y: F64) -> F64 {
@@ -52,8 +54,10 @@ fn nose(side: F64, y: F64) -> F64 {
   bridge * ramp(3.0, 1.0, y) + tip + wing
 }
 
-pub fn paint(mark: Vector) -> Paint {
+pub fn paint(mark: Vector, face: Face) -> Paint {
   if mark.z < 2.0 { return Paint { shade: skin } }
   nostril = mound(mark.x.abs() - 0.78, mark.y + 4.22 - 0.12 * mark.x.abs(), 0.8, 0.42)
-  Paint { shade: skin * (1.0 - ramp(0.0, 0.6, nostril)), gloss: 0.05 }
+  bare = skin * (1.0 - ramp(0.0, 0.6, nostril))
+  with_eyes = eyes.paint(bare, mark.x, mark.y, face)
+  Paint { shade: mouth.paint(with_eyes, mark.x, mark.y, face.mouth) }
 }

@@ -1,5 +1,6 @@
 // Puts the parts of the bust together, in the chosen pose.
 import math { pi }
+import ./hair
 import ./head
 import ./loft { Corner, Mesh, loft, ring }
 import ./relief { Paint, Relief }
@@ -21,7 +22,8 @@ const pivot = Vector { y: -5.0, z: -1.0 }
 
 pub fn sculpt(face: Face) -> Relief {
   var relief = Relief()
-  relief.add(posed(head.mesh(face), face.pose), mark => head.paint(mark))
+  relief.add(posed(head.mesh(face), face.pose), mark => head.paint(mark, face))
+  relief.add(posed(hair.mesh(), face.pose), hair.paint)
   relief.add(body(), body_paint)
   relief
 }

@@ -1,0 +1,57 @@
+// The hair is a shell round the skull that's open at the front. Its columns run like strands, from
+// the parting down each side of the face.
+import math { pi }
+import ./loft { Corner, Mesh, Ring, loft, ring }
+import ./relief { Paint }
+import ./shapes { Vector, mix, ramp }
+
+const bob = [
+  ring(-11.0, 5.6, 1.5, -6.0),
+  ring(-10.4, 7.6, 4.6, -8.2),
+  ring(-7.5, 9.1, 6.6, -10.0),
+  ring(-3.5, 9.3, 8.0, -10.6),
+  ring(0.5, 9.0, 9.0, -10.8),
+  ring(4.5, 8.5, 9.3, -10.6),
+  ring(8.0, 7.0, 7.6, -9.2),
+  ring(10.6, 4.3, 4.4, -6.4),
+  ring(11.55, 1.8, 1.4, -3.4),
+  ring(11.7, 0.0, -1.0, -1.0),
+]
+
+// The height at which the two sides meet, and the angle of the parting from the middle.
+const hairline = 9.6
+const parting = -0.32
+
+pub fn mesh() -> Mesh {
+  loft(bob, 90, 120, (level, round) => {
+    (start, end) = (edge(level, 1.0), 2.0 * pi + edge(level, -1.0))
+    angle = mix(start, end, (round * pi / 2.0).sin() / 2.0 + 0.5)
+    from_edge = min(angle - start, end - angle)
+    mark = Vector { x: (angle - start) / (end - start), y: level.y, z: from_edge }
+    Corner {
+      place: swollen(level, locks(mark) - 0.9 * ramp(0.22, -0.05, from_edge)).at(angle),
+      mark,
+    }
+  })
+}
+
+// The angle at which the hair stops, on the viewer's right for a `side` of 1 or the left for -1.
+fn edge(level: Ring, side: F64) -> F64 {
+  drop = max(hairline - level.y, 0.0)
+  fallen = drop * drop * drop / (drop * drop + 24.0)
+  sweep = if side > 0.0 { 3.9 } else { 2.4 }
+  mix(parting, side * 1.02, 1.0 - (-fallen / sweep).exp())
+}
+
+// The hair is thinner toward the crown, so that the ring there stays closed.
+fn swollen(level: Ring, thickness: F64) -> Ring {
+  extra = thickness * ramp(0.0, 6.0, level.width)
+  Ring { ..level, width: level.width + extra, front: level.front + extra, back: level.back - extra }
+}
+
+fn locks(mark: Vector) -> F64 { 0.1 * (mark.x * 95.0 + 0.9 * (mark.y * 0.45).sin()).sin() }
+
+pub fn paint(mark: Vector) -> Paint {
+  strand = (mark.x * 190.0 + 1.8 * (mark.y * 0.45).sin()).sin()
+  Paint { shade: 0.46 + 0.14 * strand, gloss: 0.3 }
+}
