@@ -42,7 +42,7 @@ fn eyeball(x: F64, y: F64, face: Face) -> F64 {
   glance = 0.6 * fraction(face.eyes.gaze) - 0.016 * F64(face.pose.turn)
   (across, up) = (x - center.x.copysign(x) - glance, y - 0.12)
   from_pupil = across.hypot(up) / iris_radius
-  iris = 0.3 * ridge(from_pupil - 0.68, 0.3)
+  iris = 0.16 * ridge(from_pupil - 0.68, 0.3)
   glint = ramp(0.23, 0.17, (across + 0.24).hypot(up - 0.16))
   mix(iris, 3.0, max(glint, ramp(0.98, 1.12, from_pupil)))
 }
@@ -58,7 +58,7 @@ fn lid_shadow(outward: F64, y: F64, edges: Lids) -> F64 {
 
 fn lashes(outward: F64, y: F64, edges: Lids) -> F64 {
   along = outward / half_width
-  thickness = 0.13 + 0.1 * edges.arch + 0.06 * along
+  thickness = 0.16 + 0.12 * edges.arch + 0.06 * along
   within = ramp(thickness, thickness * 0.6, (y - edges.upper - 0.08).abs())
   within * ramp(-1.1, -0.95, along) * ramp(1.3, 1.1, along)
 }

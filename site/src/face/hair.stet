@@ -53,5 +53,8 @@ fn locks(mark: Vector) -> F64 { 0.1 * (mark.x * 95.0 + 0.9 * (mark.y * 0.45).sin
 
 pub fn paint(mark: Vector) -> Paint {
   strand = (mark.x * 190.0 + 1.8 * (mark.y * 0.45).sin()).sin()
-  Paint { shade: 0.46 + 0.14 * strand, gloss: 0.3 }
+
+  // A dark edge keeps the hair apart from the face, even where both are in shadow.
+  edge_shade = mix(0.4, 1.0, ramp(0.03, 0.14, mark.z))
+  Paint { shade: (0.64 + 0.17 * strand) * edge_shade, gloss: 0.14 }
 }

@@ -56,7 +56,7 @@ fn nose(side: F64, y: F64) -> F64 {
 
 pub fn paint(mark: Vector, face: Face) -> Paint {
   if mark.z < 2.0 { return Paint { shade: skin } }
-  nostril = mound(mark.x.abs() - 0.78, mark.y + 4.22 - 0.12 * mark.x.abs(), 0.8, 0.42)
+  nostril = mound(mark.x.abs() - 0.82, mark.y + 4.22 - 0.12 * mark.x.abs(), 0.66, 0.34)
   bare = skin * (1.0 - ramp(0.0, 0.6, nostril))
   with_eyes = eyes.paint(bare, mark.x, mark.y, face)
   Paint { shade: mouth.paint(with_eyes, mark.x, mark.y, face.mouth) }

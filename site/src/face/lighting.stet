@@ -5,7 +5,7 @@ import ./shapes { Vector, mix, ramp }
 import ./sitting { Lamp, fraction }
 
 // No part of the sitter is left quite blank, so that the line can wander over all of it.
-const lightest = 0.05
+const lightest = 0.075
 
 data Light { toward: Vector, halfway: Vector, fill: F64 }
 
@@ -20,19 +20,19 @@ pub fn light(relief: Relief, lamp: Lamp) -> Tones {
   source = Light {
     toward,
     halfway: (toward + Vector { z: 1.0 }).unit(),
-    fill: mix(0.08, 0.62, fraction(lamp.fill)),
+    fill: mix(0.36, 0.8, fraction(lamp.fill)),
   }
 
   Tones.of((column, row) => {
     cell = relief.cells[row * columns + column] else return 0.0
     bright = brightness(cell, source, exposure(relief, column, row, toward))
-    max(mix(1.0, lightest, min(bright, 1.0)), 0.7 * outline(relief, column, row))
+    max(mix(1.0, lightest, min(bright, 1.0)), 0.78 * outline(relief, column, row))
   })
 }
 
 fn brightness(cell: Cell, source: Light, exposure: F64) -> F64 {
   direct = ramp(-0.25, 1.05, cell.normal.dot(source.toward)) * exposure
-  room = source.fill * (0.7 + 0.3 * cell.normal.z + 0.12 * cell.normal.y)
+  room = source.fill * (0.8 + 0.2 * cell.normal.z + 0.12 * cell.normal.y)
   shine = ramp(0.86, 1.0, cell.normal.dot(source.halfway)) * exposure
   cell.paint.shade * (room + (1.04 - source.fill) * direct) + cell.paint.gloss * shine
 }
@@ -58,7 +58,7 @@ fn outline(relief: Relief, column: Int, row: Int) -> F64 {
   (x, y) = (F64(column), F64(row))
   beside = min(depth_near(relief, x - 2.0, y), depth_near(relief, x + 2.0, y))
   over_or_under = min(depth_near(relief, x, y - 2.0), depth_near(relief, x, y + 2.0))
-  ramp(10.0, 30.0, relief.depths[row * columns + column] - min(beside, over_or_under))
+  ramp(8.0, 22.0, relief.depths[row * columns + column] - min(beside, over_or_under))
 }
 
 fn depth_near(relief: Relief, x: F64, y: F64) -> F64 {

@@ -24,5 +24,5 @@ test "a high lamp casts the chin's shadow on the neck, and the fill softens it" 
   low = darkness_at(light(bust, Lamp { across: 0, height: -10, fill: 0 }), neck.0, neck.1)
   high = darkness_at(light(bust, Lamp { across: 0, height: 50, fill: 0 }), neck.0, neck.1)
   filled = darkness_at(light(bust, Lamp { across: 0, height: 50, fill: 100 }), neck.0, neck.1)
-  expect low < 0.3 and high > 0.85 and 0.3 < filled < 0.6
+  expect low < 0.3 and high > 0.65 and 0.25 < filled < 0.35
 }

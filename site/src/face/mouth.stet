@@ -39,10 +39,10 @@ pub fn paint(shade: F64, x: F64, y: F64, mouth: Mouth) -> F64 {
   at = lip_place(x, y, mouth)
   lips = mix(
     shade * (1.0 - creases(x, y, mouth)),
-    if at.above > 0.0 { 0.36 } else { 0.52 },
+    if at.above > 0.0 { 0.38 } else { 0.55 },
     lip_cover(at),
   )
-  opening = ramp(0.17, 0.07, max(at.above, at.below)) * ramp(1.1, 1.0, at.along.abs())
+  opening = ramp(0.2, 0.1, max(at.above, at.below)) * ramp(1.1, 1.0, at.along.abs())
   mix(lips, 2.4 * teeth(at), opening)
 }
 

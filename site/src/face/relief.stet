@@ -3,10 +3,10 @@ import ../line/tones { cell_count, columns, rows }
 import ./loft { Mesh }
 import ./shapes { Vector }
 
-pub const cells_per_cm = 12.5
+pub const cells_per_cm = 13.2
 
 // The height on the sculpture that's at the top of the sheet.
-const top_y = 13.4
+const top_y = 12.6
 
 // The depth of a cell in which there's nothing to see.
 pub const far_away = -1000.0

@@ -37,8 +37,8 @@ fn body() -> Mesh {
 
 // The sitter wears a top with a round neck and a dark hem.
 fn body_paint(mark: Vector) -> Paint {
-  below_neckline = -17.4 + 0.075 * mark.x * mark.x - mark.y
-  cloth = mix(0.15, 0.62, ramp(0.4, 0.6, below_neckline))
+  below_neckline = -16.4 + 0.075 * mark.x * mark.x - mark.y
+  cloth = mix(0.2, 0.82, ramp(0.4, 0.6, below_neckline))
   Paint { shade: mix(head.skin, cloth, ramp(-0.08, 0.08, below_neckline)) }
 }
 

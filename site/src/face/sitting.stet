@@ -22,7 +22,7 @@ pub data Pose is Json { turn: Turn = -12, nod: Lean = 0, tilt: Lean = 4 }
 pub data Face is Json { mouth: Mouth = Mouth {}, eyes: Eyes = Eyes {}, pose: Pose = Pose {} }
 
 // The fill is the light that the room throws back into the shadows.
-pub data Lamp is Json { across: LampAcross = -42, height: LampHeight = 28, fill: Amount = 40 }
+pub data Lamp is Json { across: LampAcross = -38, height: LampHeight = 28, fill: Amount = 60 }
 
 // An Amount or a Balance, as a fraction of its whole range.
 pub fn fraction(percent: Int) -> F64 { F64(percent) / 100.0 }
