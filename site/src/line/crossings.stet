@@ -20,7 +20,13 @@ pub spec fn is_untangled(tour: Tour) -> Bool {
   }
 }
 
-data Placed { place: Int, stroke: Stroke }
+// A stroke with its bounds worked out, since the sweep reads each one hundreds of times.
+data Placed { place: Int, stroke: Stroke, left: Int, top: Int, bottom: Int }
+
+fn placed(tour: Tour, place: Int) -> Placed {
+  stroke = tour.stroke(place)
+  Placed { place, stroke, left: stroke.left(), top: stroke.top(), bottom: stroke.bottom() }
+}
 
 // Sweeps from left to right, so that a stroke is compared only with those that start before it
 // ends.
@@ -61,7 +67,8 @@ fn crossings_to_the_right(tour: Tour, strokes: [Placed], at: Int) -> List<Crossi
     }
 
     other = strokes[i]
-    if other.stroke.left() > right { break }
+    if other.left > right { break }
+    if other.top > one.bottom or other.bottom < one.top { continue }
     if clash(one, other, tour.size()) {
       found.push(Crossing { early: min(one.place, other.place), late: max(one.place, other.place) })
     }
@@ -76,20 +83,18 @@ fn clash(a: Placed, b: Placed, size: Int) -> Bool {
 
 // The list has the tour's strokes and no others, in order of their left ends.
 spec fn is_sweep(tour: Tour, strokes: [Placed]) -> Bool {
-  (every it in strokes {
-    0 <= it.place < tour.size() and it.stroke == tour.stroke(it.place)
-  })
+  (every it in strokes { 0 <= it.place < tour.size() and it == placed(tour, it.place) })
     and every b in 0..strokes.size {
-      every a in 0..b { strokes[a].stroke.left() <= strokes[b].stroke.left() }
+      every a in 0..b { strokes[a].left <= strokes[b].left }
     }
 }
 
 fn from_left_to_right(tour: Tour) -> List<Placed> {
   claim is_sweep(tour, result)
-  claim every place in 0..tour.size() { result.has(Placed { place, stroke: tour.stroke(place) }) }
+  claim every place in 0..tour.size() { result.has(placed(tour, place)) }
 
-  var strokes = List.filled_by(tour.size(), place => Placed { place, stroke: tour.stroke(place) })
-  strokes.sort_by(it => it.stroke.left())
+  var strokes = List.filled_by(tour.size(), place => placed(tour, place))
+  strokes.sort_by(it => it.left)
   strokes
 }
 

@@ -41,8 +41,8 @@ pub data Stroke { from: Point, to: Point }
 
 pub fn Stroke.left(self) -> Int { min(@from.x, @to.x) }
 pub fn Stroke.right(self) -> Int { max(@from.x, @to.x) }
-fn Stroke.top(self) -> Int { min(@from.y, @to.y) }
-fn Stroke.bottom(self) -> Int { max(@from.y, @to.y) }
+pub fn Stroke.top(self) -> Int { min(@from.y, @to.y) }
+pub fn Stroke.bottom(self) -> Int { max(@from.y, @to.y) }
 
 // This is positive on one side of the stroke, negative on the other, and zero in line with it.
 pub fn Stroke.side_of(self, point: Point) -> Int {

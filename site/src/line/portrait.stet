@@ -1,0 +1,113 @@
+// A portrait grows in stages, a small step at a time, so that the page can show each one.
+import ./crossings { Crossing, Plot, find_crossings }
+import ./joining { join }
+import ./scatter { Gap, scatter }
+import ./spacing { spaced_targets }
+import ./stipple { Area, Stipple, held_still }
+import ./tones { Tones }
+import ./tour { Tour }
+import ./untangling { Search }
+
+pub const spacing_rounds = 20
+pub const joining_steps = 48
+
+// Each step of untangling looks at one point in this many.
+const untangling_pace = 14
+
+// `first_length` is how long the line was before any move.
+pub data Tangle { tour: Tour, search: Search, crossings: List<Crossing>, first_length: Int }
+
+pub type Stage =
+  | spacing(rounds_done: Int)
+  | joining(tour: Tour, steps_done: Int)
+  | untangling(Tangle)
+  | finished(plot: Plot, first_length: Int)
+
+pub type Portrait { pub readonly stipple: Stipple, pub readonly stage: Stage }
+  // Whenever there's a line, it goes through the points as they are now.
+  claim goes_through(@stage, @stipple)
+
+spec fn goes_through(stage: Stage, stipple: Stipple) -> Bool {
+  match stage {
+    :spacing(_) => true
+    :joining(tour, _) => tour.points == stipple.points
+    :untangling(tangle) => tangle.tour.points == stipple.points
+    :finished(plot, _) => plot.tour.points == stipple.points
+  }
+}
+
+pub fn Portrait.new(take stipple: Stipple) -> Portrait { Portrait { stipple, stage: :spacing(0) } }
+
+pub fn Portrait.plot(self) -> read Plot? {
+  if @stage is :finished(plot, _) { plot } else { none }
+}
+
+// Starts again from a new scatter, everywhere but in the frozen areas.
+pub fn Portrait.regrow(edit self, tones: Tones, gap: Gap) {
+  claim @stipple.areas == old @stipple.areas
+  claim held_still(@stipple.areas, old @stipple.points, @stipple.points)
+  claim @stage is :spacing(0)
+
+  @stipple.replace_free(scatter(tones, gap))
+  @stage = :spacing(0)
+}
+
+pub fn Portrait.freeze(edit self, area: Area) {
+  claim @stipple.points == old @stipple.points and @stipple.areas.has(area)
+
+  @stipple.freeze(area)
+}
+
+pub fn Portrait.thaw(edit self, area: Area) {
+  claim @stipple.points == old @stipple.points
+  claim every other in old @stipple.areas { other == area or @stipple.areas.has(other) }
+
+  @stipple.thaw(area)
+}
+
+// Takes one step toward a finished line.
+pub fn Portrait.grow(edit self, tones: Tones) {
+  claim @stipple.areas == old @stipple.areas
+  claim held_still(@stipple.areas, old @stipple.points, @stipple.points)
+
+  @stage = match replace(edit @stage, :spacing(0)) {
+    :spacing(done) if done < spacing_rounds => {
+      @stipple.move_free(spaced_targets(@stipple.points, tones))
+      :spacing(done + 1)
+    }
+    :spacing(_) => :joining(join(@stipple), 0)
+    :joining(tour, done) if done < joining_steps => :joining(tour, done + 1)
+    :joining(tour, _) => :untangling(tangle_of(tour))
+    :untangling(tangle) => untangle(tangle)
+    :finished(plot, first_length) => :finished(plot, first_length)
+  }
+}
+
+fn tangle_of(take tour: Tour) -> Tangle {
+  claim result.tour.points == tour.points
+
+  Tangle { search: Search(tour), crossings: find_crossings(tour), first_length: tour.length, tour }
+}
+
+fn untangle(take tangle: Tangle) -> Stage {
+  claim if result is :untangling(next) {
+    next.tour.points == (old tangle).tour.points and next.tour.length <= (old tangle).tour.length
+  }
+
+  claim if result is :finished(plot, _) { plot.tour == (old tangle).tour }
+  claim result is not :joining(_, _)
+
+  if tangle.search.is_idle() {
+    if Plot(tangle.tour) is some(plot) { return :finished(plot, tangle.first_length) }
+
+    // Strokes that are almost in line can cross in a way that no move measurably shortens. Another
+    // round of spacing moves them apart.
+    if not tangle.search.uncross(edit tangle.tour, tangle.crossings) {
+      return :spacing(spacing_rounds - 1)
+    }
+  }
+
+  _ = tangle.search.shorten(edit tangle.tour, max(tangle.tour.size() / untangling_pace, 50))
+  tangle.crossings = find_crossings(tangle.tour)
+  :untangling(tangle)
+}

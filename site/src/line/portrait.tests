@@ -1,0 +1,58 @@
+import ./geometry { Point }
+import ./samples { points_at }
+
+// A dark disk on a pale ground.
+fn disk(middle_column: Int) -> Tones {
+  Tones.of((column, row) => if F64(column - middle_column).hypot(F64(row - 200)) < 70.0 {
+    0.9
+  } else {
+    0.15
+  })
+}
+
+fn finish(edit portrait: Portrait, tones: Tones) -> Plot {
+  for _ in 0..500 {
+    if portrait.plot() is some(plot) { return copy plot }
+    portrait.grow(tones)
+  }
+
+  panic("the portrait was never finished")
+}
+
+fn started(tones: Tones) -> Portrait {
+  var portrait = Portrait(Stipple())
+  portrait.regrow(tones, 60)
+  portrait
+}
+
+test "a portrait grows into a line that's shorter than its first tangle" {
+  var portrait = started(disk(160))
+  plot = finish(edit portrait, disk(160))
+  expect plot.tour.size() == started(disk(160)).stipple.points.size
+  expect portrait.stage is :finished(_, first_length) and plot.tour.length < first_length * 9 / 10
+}
+
+test "a frozen area keeps its points while the rest follow a new picture" {
+  var portrait = started(disk(100))
+  _ = finish(edit portrait, disk(100))
+  portrait.freeze(Area { center: Point { x: 1250, y: 2500 }, radius: 300 })
+  expect portrait.plot() is not none
+  frozen = portrait.stipple.frozen_points()
+  expect frozen.size > 50
+
+  portrait.regrow(disk(230), 60)
+  expect portrait.plot() is none
+  stops = finish(edit portrait, disk(230)).tour.stops()
+  expect frozen.all(point => stops.has(point)) and portrait.stipple.frozen_points() == frozen
+
+  // On the right half, the disk is now owed 541 points and the ground 48.
+  expect 579 <= stops.count(point => point.x > 2000) <= 599
+}
+
+test "a tangle that no move can undo is spaced again, and is never offered as a plot" {
+  var stipple = Stipple()
+  stipple.replace_free(points_at([(100, 900), (200, 900), (300, 900), (400, 900), (500, 900)]))
+  var stage = Stage.untangling(tangle_of(join(stipple)))
+  while stage is :untangling(tangle) { stage = untangle(tangle) }
+  expect stage is :spacing(_)
+}
