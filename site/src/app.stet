@@ -1,10 +1,20 @@
-import ./face/lighting { light }
-import ./face/sculpture { sculpt }
-import ./face/sitting { Face, Lamp }
+import ./studio
 import ./views/clay { Clay }
-
-live tones = light(sculpt(Face {}), Lamp {})
+import ./views/progress { Progress }
+import ./views/sheet { Sheet }
 
 view Page() {
-  <main style.width="600px" style.background-color="#567"><Clay tones={@tones}/></main>
+  <main class="studio dark">
+    <header>
+      <h1>"A Smile in One Line"</h1>
+      <p>"Pose her, move the lamp, and watch one unbroken line find the shadows."</p>
+    </header>
+    <section class="sitter" aria-label="The sitter">
+      <Clay tones={studio.tones}/>
+    </section>
+    <section class="easel" aria-label="The drawing">
+      <Sheet/>
+      <Progress/>
+    </section>
+  </main>
 }

@@ -1,0 +1,31 @@
+.sheet {
+  border-radius: 3px;
+  background: var(--paper);
+  box-shadow: 0 18px 50px rgb(0 0 0 / 0.55);
+}
+
+.sheet :global(.zoomable-frame) {
+  border-radius: 3px;
+  background: none;
+}
+
+svg {
+  display: block;
+  width: 100%;
+}
+
+path {
+  fill: none;
+  stroke: var(--ink);
+  stroke-linecap: round;
+  stroke-linejoin: round;
+}
+
+.points {
+  stroke-width: 13;
+}
+
+.crossed {
+  stroke: var(--snag);
+  stroke-width: 15;
+}

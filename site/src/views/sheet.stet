@@ -1,0 +1,57 @@
+// The sheet of paper, with the points or the line as far as it has grown.
+import extra/zoomable { Zoomable }
+import ../line/crossings { Crossing }
+import ../line/geometry { Point, sheet_height, sheet_width }
+import ../line/path_data { closed_line, dots, open_line }
+import ../line/portrait { Stage, joining_steps }
+import ../line/tour { Tour }
+import ../studio
+
+// The bare paper round the drawing, in the sheet's units.
+const margin = 200
+
+pub view Sheet() {
+  live stage = studio.picture.stage
+  live shows_points = @stage is :spacing(_) | :joining(_, _)
+
+  <div class="sheet">
+    <Zoomable label="The sheet">
+      <svg
+        viewBox="{-margin} {-margin} {sheet_width + 2 * margin} {sheet_height + 2 * margin}"
+        role="img"
+        aria-label="The portrait"
+      >
+        if @shows_points { <Points/> }
+        <path class="line" d={line_of(@stage)} stroke-width="9"/>
+        if @stage is :untangling(tangle) {
+          <path class="crossed" d={crossed_strokes(tangle.tour, tangle.crossings)}/>
+        }
+      </svg>
+    </Zoomable>
+  </div>
+}
+
+view Points() {
+  live points = studio.picture.stipple.points
+
+  <path class="points" d={dots(@points)}/>
+}
+
+fn line_of(stage: Stage) -> Text {
+  match stage {
+    :spacing(_) => ""
+    :joining(tour, done) => open_line(tour, tour.size() * done / joining_steps)
+    :untangling(tangle) => closed_line(tangle.tour)
+    :finished(plot, _) => closed_line(plot.tour)
+  }
+}
+
+fn crossed_strokes(tour: Tour, crossings: [Crossing]) -> Text {
+  var path = ""
+  for place in Set.of(crossings.flat_map(it => [it.early, it.late])) {
+    stroke = tour.stroke(place)
+    path.add("M{stroke.from.x} {stroke.from.y}L{stroke.to.x} {stroke.to.y}")
+  }
+
+  path
+}

@@ -1,0 +1,30 @@
+// What the page tests share: ways to wait for the line, and to read it back from the screen.
+import test_tabs { BrowserTab, becomes_true, css }
+import ./line/geometry { Point }
+
+pub fn status(tab: BrowserTab) -> Text { tab.texts(css(".progress p")).join("") }
+
+pub fn wait_until(tab: BrowserTab, status_start: Str) {
+  expect becomes_true(10s, () => status(tab).starts_with(status_start))
+}
+
+pub fn wait_for_line(tab: BrowserTab) { wait_until(tab, "One line") }
+
+pub fn path_of(tab: BrowserTab, selector: Literal) -> Text {
+  tab.attribute(css(selector), "d") else panic("that isn't a path")
+}
+
+// The points that a line or a path of dots goes through.
+pub fn points_in(path: Str) -> List<Point> {
+  var points = List<Point>()
+  for pair in path.replace("h0", "").replace("Z", "").replace("M", "L").split('L') {
+    (x, some(y)) = pair.cut(' ') else continue
+    points.push(Point { x: x.to_int() else panic("no x"), y: y.to_int() else panic("no y") })
+  }
+
+  points
+}
+
+pub fn line_points(tab: BrowserTab) -> List<Point> { points_in(path_of(tab, ".line")) }
+
+pub fn in_order(points: [Point]) -> List<Point> { points.sorted_by(it => (it.x, it.y)) }
