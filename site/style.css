@@ -51,6 +51,11 @@ h1 {
   gap: 12px;
 }
 
+.hint {
+  color: var(--muted-foreground);
+  font-size: 0.8rem;
+}
+
 .easel {
   grid-area: easel;
   display: grid;

@@ -1,7 +1,7 @@
-import ./studio
-import ./views/clay { Clay }
+import ./views/controls { Controls }
 import ./views/progress { Progress }
 import ./views/sheet { Sheet }
+import ./views/stage { Stage }
 
 view Page() {
   <main class="studio dark">
@@ -10,7 +10,8 @@ view Page() {
       <p>"Pose her, move the lamp, and watch one unbroken line find the shadows."</p>
     </header>
     <section class="sitter" aria-label="The sitter">
-      <Clay tones={studio.tones}/>
+      <Stage/>
+      <Controls/>
     </section>
     <section class="easel" aria-label="The drawing">
       <Sheet/>

@@ -1,0 +1,14 @@
+.slider {
+  display: grid;
+  grid-template-columns: 4.6rem minmax(0, 1fr) auto;
+  align-items: center;
+  gap: 8px;
+  font-weight: 400;
+}
+
+.reading {
+  min-width: 2.1rem;
+  color: var(--muted-foreground);
+  font-variant-numeric: tabular-nums;
+  text-align: end;
+}

@@ -1,0 +1,80 @@
+// The sitter in clay. Dragging her turns her head, and the lamp can be dragged round her.
+import icons { Icon }
+import ../face/sitting { most_lamp_across, most_lamp_height, most_lean, most_turn }
+import ../studio { choose }
+import ./clay { Clay }
+
+// How far from the middle the lamp can go, as a part of the stage's width or height.
+const lamp_reach = 0.43
+
+const degrees_per_pixel = 0.3
+
+// A drag of the head remembers where it began, so that small movements aren't lost to rounding.
+type Grip = lamp | head(x: F64, y: F64, turn: Int, nod: Int)
+
+var grip: Grip? = none
+
+fn take_hold(event: PointerEvent) {
+  if event.button != 0 { return }
+  pose = studio.choices.face.pose
+  @grip = :head(event.x, event.y, pose.turn, pose.nod)
+}
+
+fn drag(event: PointerEvent) {
+  match @grip else return {
+    :lamp => {
+      across =
+        angle((event.x / event.width - 0.5) / lamp_reach * F64(most_lamp_across), most_lamp_across)
+      height =
+        angle((0.5 - event.y / event.height) / lamp_reach * F64(most_lamp_height), most_lamp_height)
+      choose(it => {
+        it.lamp.across = across
+        it.lamp.height = height
+      })
+    }
+    :head(x, y, first_turn, first_nod) => {
+      turn = angle(F64(first_turn) + (event.x - x) * degrees_per_pixel, most_turn)
+      nod = angle(F64(first_nod) - (event.y - y) * degrees_per_pixel, most_lean)
+      choose(it => {
+        it.face.pose.turn = turn
+        it.face.pose.nod = nod
+      })
+    }
+  }
+}
+
+fn angle(degrees: F64, most: Int) -> Int { degrees.round().to_int_clamped(-most, most) }
+
+fn percent_along(degrees: Int, most: Int) -> F64 {
+  50.0 + 100.0 * lamp_reach * F64(degrees) / F64(most)
+}
+
+pub view Stage() {
+  live left = percent_along(studio.choices.lamp.across, most_lamp_across)
+  live top = percent_along(-studio.choices.lamp.height, most_lamp_height)
+
+  <div
+    class="stage"
+    class.held={@grip is not none}
+    on.pointerdown={take_hold(event)}
+    on.pointermove={drag(event)}
+    on.pointerup={@grip = none}
+    on.pointercancel={@grip = none}
+  >
+    <div class="glow" style.left="{@left}%" style.top="{@top}%"></div>
+    <Clay tones={studio.tones}/>
+    <div
+      class="lamp"
+      style.left="{@left}%"
+      style.top="{@top}%"
+      on.pointerdown={
+        event.stop_propagation()
+        if event.button == 0 { @grip = :lamp }
+      }
+      on.pointermove={}
+    >
+      <Icon name={icons.sun}/>
+    </div>
+  </div>
+  <p class="hint">"Drag her head to turn it, or drag the lamp."</p>
+}
