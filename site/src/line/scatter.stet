@@ -3,6 +3,9 @@ import random
 import ./geometry { Point }
 import ./tones { Tones, cell_size, columns, rows }
 
+// The side of the smallest square that covers the cells and can be halved all the way down.
+const walk_side = 512
+
 // The distance between neighboring points where the picture is black, in the sheet's units.
 pub type Gap = Int where 10 <= it <= 100
 
@@ -30,14 +33,20 @@ pub fn scatter(tones: Tones, gap: Gap) -> List<Point> {
 
 // Every cell once, in the order of a Hilbert curve.
 fn winding_walk() -> List<(Int, Int)> {
-  var walk: List<(Int, Int)> = [(0, 0)], side = 1
-  while side < max(columns, rows) {
-    walk = walk.map(((x, y)) => (y, x))
-      + walk.map(((x, y)) => (x, y + side))
-      + walk.map(((x, y)) => (x + side, y + side))
-      + walk.map(((x, y)) => (2 * side - 1 - y, side - 1 - x))
-    side *= 2
-  }
+  var walk = List<(Int, Int)>()
+  wind(edit walk, 0, 0, walk_side, 0, 0, walk_side)
+  walk
+}
 
-  walk.filter(((x, y)) => x < columns and y < rows)
+// Walks the square that has a corner at (x, y), and sides (ux, uy) and (vx, vy) that leave it.
+fn wind(edit walk: List<(Int, Int)>, x: Int, y: Int, ux: Int, uy: Int, vx: Int, vy: Int) {
+  (column, row) = (x + min(ux + vx, 0), y + min(uy + vy, 0))
+  if column >= columns or row >= rows { return }
+  if (ux + uy).abs() == 1 { return walk.push((column, row)) }
+
+  (px, py, qx, qy) = (ux / 2, uy / 2, vx / 2, vy / 2)
+  wind(edit walk, x, y, qx, qy, px, py)
+  wind(edit walk, x + px, y + py, px, py, qx, qy)
+  wind(edit walk, x + px + qx, y + py + qy, px, py, qx, qy)
+  wind(edit walk, x + px + vx, y + py + vy, -qx, -qy, -px, -py)
 }

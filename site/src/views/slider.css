@@ -12,3 +12,7 @@
   font-variant-numeric: tabular-nums;
   text-align: end;
 }
+
+.slider > * {
+  grid-column: auto;
+}
