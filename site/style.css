@@ -51,6 +51,37 @@ h1 {
   gap: 12px;
 }
 
+.plotter {
+  grid-area: plotter;
+  display: grid;
+  align-content: start;
+  gap: 14px;
+}
+
+.panel {
+  display: grid;
+  gap: 10px;
+  padding: 14px;
+  border: 1px solid rgb(255 255 255 / 0.08);
+  border-radius: 10px;
+  background: rgb(255 255 255 / 0.03);
+}
+
+.panel h2 {
+  font-size: 1.1rem;
+  font-weight: 400;
+}
+
+.pair {
+  display: grid;
+  grid-template-columns: 1fr 1fr;
+  gap: 6px;
+}
+
+.pair button {
+  padding-inline: 4px;
+}
+
 .hint {
   color: var(--muted-foreground);
   font-size: 0.8rem;
@@ -91,4 +122,14 @@ h1 {
     position: static;
     width: 100%;
   }
+}
+
+.segmented {
+  display: flex;
+  width: 100%;
+}
+
+.segmented button {
+  flex: auto;
+  padding-inline: 4px;
 }

@@ -1,10 +1,12 @@
 import ./views/controls { Controls }
+import ./views/frost
+import ./views/line_panel { LinePanel }
 import ./views/progress { Progress }
 import ./views/sheet { Sheet }
 import ./views/stage { Stage }
 
 view Page() {
-  <main class="studio dark">
+  <main class="studio dark" on.keydown.escape={frost.stop_circling()}>
     <header>
       <h1>"A Smile in One Line"</h1>
       <p>"Pose her, move the lamp, and watch one unbroken line find the shadows."</p>
@@ -17,5 +19,9 @@ view Page() {
       <Sheet/>
       <Progress/>
     </section>
+    <div class="plotter">
+      <frost.Panel/>
+      <LinePanel/>
+    </div>
   </main>
 }

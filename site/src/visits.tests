@@ -1,6 +1,13 @@
 // What the page tests share: ways to wait for the line, and to read it back from the screen.
-import test_tabs { BrowserTab, becomes_true, css }
+import test_tabs { BrowserTab, becomes_true, css, open_tab }
 import ./line/geometry { Point }
+
+// A sketch has a third of the usual points, so it grows much sooner.
+pub fn open_sketch() -> BrowserTab {
+  tab = open_tab("/")
+  tab.click("Sketch")
+  tab
+}
 
 pub fn status(tab: BrowserTab) -> Text { tab.texts(css(".progress p")).join("") }
 

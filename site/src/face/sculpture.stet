@@ -1,9 +1,13 @@
 // Puts the parts of the bust together, in the chosen pose.
 import math { pi }
+import ../line/geometry { Point }
+import ../line/stipple { Area }
+import ../line/tones { cell_size }
+import ./eyes
 import ./hair
 import ./head
 import ./loft { Corner, Mesh, loft, ring }
-import ./relief { Paint, Relief }
+import ./relief { Paint, Relief, in_cells }
 import ./shapes { Vector, mix, ramp }
 import ./sitting { Face, Pose }
 
@@ -20,12 +24,24 @@ const neck_and_shoulders = [
 // The head turns about the top of the neck.
 const pivot = Vector { y: -5.0, z: -1.0 }
 
+// This reaches past the lashes and stops short of the brows, in the sheet's units.
+const eye_radius = 345
+
 pub fn sculpt(face: Face) -> Relief {
   var relief = Relief()
   relief.add(posed(head.mesh(face), face.pose), mark => head.paint(mark, face))
   relief.add(posed(hair.mesh(), face.pose), hair.paint)
   relief.add(body(), body_paint)
   relief
+}
+
+// A circle round each eye, where the pose puts it on the sheet.
+pub fn eye_areas(pose: Pose) -> List<Area> {
+  axes = axes_of(pose)
+  [-1.0, 1.0].map(side => {
+    at = in_cells(axes.carry(Vector { ..eyes.center, x: side * eyes.center.x })) * cell_size
+    Area { center: Point.nearest(at.x, at.y), radius: eye_radius, is_eye: true }
+  })
 }
 
 fn body() -> Mesh {

@@ -35,3 +35,14 @@ test "the pupil follows the gaze, and the lid covers it" {
   expect shade_at(aside, 3.75, 0.1) < 0.1 and shade_at(aside, 2.7, 0.0) > 1.0
   expect 0.8 < shade_at(sculpt(Face { eyes: Eyes { open: 0 }, pose: level }), 3.15, 0.2) <= 1.0
 }
+
+test "each frozen eye is centered on its pupil, however the head is posed" {
+  pose = Pose { turn: each(-20, 0, 20), nod: each(-15, 15), tilt: each(-15, 15) }
+
+  // This gaze cancels the glance back at the viewer.
+  bust = sculpt(Face { pose, eyes: Eyes { gaze: pose.turn * 8 / 3 } })
+  for area in eye_areas(pose) {
+    (column, row) = (area.center.x * 2 / 25, area.center.y * 2 / 25)
+    expect bust.cells[(row + 2) * columns + column + 2] is some(cell) and cell.paint.shade < 0.2
+  }
+}

@@ -6,8 +6,8 @@ pub const largest_radius = 1500
 
 pub type Radius = Int where smallest_radius <= it <= largest_radius
 
-// A frozen area is a circle, and includes its edge.
-pub data Area { center: Point, radius: Radius }
+// A frozen area is a circle, and includes its edge. It's either over an eye or drawn by hand.
+pub data Area { center: Point, radius: Radius, is_eye: Bool = false }
 
 pub fn Area.holds(self, point: Point) -> Bool {
   squared_distance(@center, point) <= @radius * @radius

@@ -29,3 +29,8 @@ path {
   stroke: var(--snag);
   stroke-width: 15;
 }
+
+.circling {
+  cursor: crosshair;
+  touch-action: none;
+}

@@ -6,6 +6,7 @@ import ../line/path_data { closed_line, dots, open_line }
 import ../line/portrait { Stage, joining_steps }
 import ../line/tour { Tour }
 import ../studio
+import ./frost
 
 // The bare paper round the drawing, in the sheet's units.
 const margin = 200
@@ -20,7 +21,13 @@ pub view Sheet() {
         viewBox="{-margin} {-margin} {sheet_width + 2 * margin} {sheet_height + 2 * margin}"
         role="img"
         aria-label="The portrait"
+        class.circling={frost.is_circling}
+        on.pointerdown={frost.begin_circle(event, place_of(event))}
+        on.pointermove={frost.stretch_circle(event, place_of(event))}
+        on.pointerup={frost.finish_circle(event)}
+        on.pointercancel={frost.stop_circling()}
       >
+        <frost.Areas/>
         if @shows_points { <Points/> }
         <path class="line" d={line_of(@stage)} stroke-width="9"/>
         if @stage is :untangling(tangle) {
@@ -29,6 +36,12 @@ pub view Sheet() {
       </svg>
     </Zoomable>
   </div>
+}
+
+// The place on the sheet that's under the pointer, however far the sheet is zoomed.
+fn place_of(event: PointerEvent) -> Point {
+  scale = F64(sheet_width + 2 * margin) / event.width
+  Point.nearest(event.x * scale - F64(margin), event.y * scale - F64(margin))
 }
 
 view Points() {

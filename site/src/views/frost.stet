@@ -1,0 +1,108 @@
+// Freezing: its buttons, the gesture that draws a circle, and the circles on the sheet.
+import icons { Icon }
+import ../line/geometry { Point, rough_distance }
+import ../line/stipple { Area, largest_radius, smallest_radius }
+import ../studio
+
+// A plain click freezes a circle of this size.
+const click_radius = 300
+
+// `pointer` is the id of the one that's drawing it, so that a second finger can't interfere.
+data Draft { area: Area, pointer: Int, is_stretched: Bool = false }
+
+pub var is_circling = false
+var draft: Draft? = none
+
+pub fn begin_circle(event: PointerEvent, place: Point) {
+  if not @is_circling or event.button != 0 { return }
+
+  // Otherwise the drag would pan the sheet too.
+  event.stop_propagation()
+  if @draft is none {
+    @draft = Draft { area: Area { center: place, radius: click_radius }, pointer: event.id }
+  }
+}
+
+pub fn stretch_circle(event: PointerEvent, place: Point) {
+  if edit @draft is some(draft) and draft.pointer == event.id {
+    reach = rough_distance(draft.area.center, place)
+    if reach >= F64(smallest_radius) { draft.is_stretched = true }
+    if draft.is_stretched {
+      draft.area.radius = reach.round().to_int_clamped(smallest_radius, largest_radius)
+    }
+  }
+}
+
+pub fn finish_circle(event: PointerEvent) {
+  if @draft is some(draft) and draft.pointer == event.id {
+    studio.freeze([draft.area])
+    stop_circling()
+  }
+}
+
+pub fn stop_circling() {
+  @is_circling = false
+  @draft = none
+}
+
+pub view Areas() {
+  for area in studio.picture.stipple.areas key area {
+    <circle class="frozen" cx={area.center.x} cy={area.center.y} r={area.radius}/>
+  }
+  if @draft is some(draft) {
+    <circle class="draft" cx={draft.area.center.x} cy={draft.area.center.y} r={draft.area.radius}/>
+  }
+}
+
+pub view Panel() {
+  live areas = studio.picture.stipple.areas
+  live circles = @areas.filter(area => not area.is_eye)
+  live frozen_count = studio.picture.stipple.frozen_points().size
+
+  <section class="panel" aria-labelledby="freeze-title" tabindex="-1">
+    <h2 id="freeze-title">"Hold still"</h2>
+    <div class="pair">
+      <button
+        class.icy={not studio.frozen_eyes.is_empty()}
+        on.click={
+          if studio.frozen_eyes.is_empty() {
+            studio.freeze_eyes()
+          } else {
+            studio.thaw(studio.frozen_eyes)
+          }
+        }
+      >
+        <Icon name={icons.snowflake}/>
+        if studio.frozen_eyes.is_empty() { "Freeze the eyes" } else { "Thaw the eyes" }
+      </button>
+      <button
+        class.icy={@is_circling}
+        aria-pressed={@is_circling}
+        on.click={if @is_circling { stop_circling() } else { @is_circling = true }}
+      >
+        <Icon name={icons.circle_dashed}/>
+        "Freeze a circle"
+      </button>
+    </div>
+    if not @circles.is_empty() {
+      <div class="pair">
+        <button class="ghost small" on.click={studio.thaw([@circles.last() else return])}>
+          "Thaw the last circle"
+        </button>
+        <button class="ghost small" on.click={studio.thaw(@areas)}>"Thaw everything"</button>
+      </div>
+    }
+    <p class="hint frost-note" role="status">
+      if @is_circling {
+        "Click the sheet, or drag out from the middle of what you want to keep. Escape cancels."
+      } else if @areas.is_empty() {
+        "Frozen points stay put while you try other smiles."
+      } else {
+        "Holding {@frozen_count.with_noun("point", "points")} still."
+        if studio.has_left_eyes_behind {
+          " Her head has moved and the frozen eyes haven't. Thaw them to catch up."
+        }
+      }
+    </p>
+  </section>
+}

@@ -1,0 +1,126 @@
+import test_tabs { BrowserTab, css, role, wait }
+import ../visits { in_order, line_points, open_sketch, path_of, points_in, wait_for_line }
+
+with test_tabs
+
+fn number(tab: BrowserTab, selector: Str, name: Str) -> Int {
+  (tab.attribute(css(selector), name) else "").to_int() else panic("that isn't a number")
+}
+
+// The points that are inside a circle as it's drawn on the sheet.
+fn inside(tab: BrowserTab, circle: Str, points: [Point]) -> List<Point> {
+  (x, y, radius) = (number(tab, circle, "cx"), number(tab, circle, "cy"), number(tab, circle, "r"))
+  in_order(points.filter(it => (it.x - x).pow(2) + (it.y - y).pow(2) <= radius * radius))
+}
+
+fn in_eyes(tab: BrowserTab, points: [Point]) -> List<Point> {
+  inside(tab, ".frozen:nth-of-type(1)", points) + inside(tab, ".frozen:nth-of-type(2)", points)
+}
+
+fn note(tab: BrowserTab) -> Text { tab.texts(css(".frost-note")).join("") }
+
+test "frozen eyes keep every point through another smile, lamp and level of detail" {
+  set_time_limit(120s)
+  tab = open_sketch()
+  wait_for_line(tab)
+  before = line_points(tab)
+  tab.click("Freeze the eyes")
+  eyes = in_eyes(tab, before)
+  expect line_points(tab) == before
+  expect eyes.size > 100 and note(tab) == "Holding {eyes.size} points still."
+
+  tab.click("Beaming")
+  tab.click(role(:tab, "Lamp"))
+  tab.type("Across", "50")
+  tab.click("Study")
+  expect in_eyes(tab, points_in(path_of(tab, ".points"))) == eyes
+  wait_for_line(tab)
+  expect in_eyes(tab, line_points(tab)) == eyes and line_points(tab).size > before.size * 3 / 2
+
+  tab.click("Thaw the eyes")
+  expect tab.count(css(".frozen")) == 0
+  expect not eyes.all(point => points_in(path_of(tab, ".points")).has(point))
+}
+
+test "points that are frozen in the middle of spacing stop where they are" {
+  set_time_limit(120s)
+  tab = open_sketch()
+  wait(300ms)
+  tab.click("Freeze the eyes")
+  points = points_in(path_of(tab, ".points"))
+  wait(100ms)
+  later = points_in(path_of(tab, ".points"))
+  expect later != points and in_eyes(tab, later) == in_eyes(tab, points)
+}
+
+test "the page says when the head has turned away from its frozen eyes" {
+  set_time_limit(120s)
+  tab = open_sketch()
+  tab.click("Freeze the eyes")
+  tab.click(role(:tab, "Pose"))
+  tab.type("Turn", "20")
+  expect note(tab).contains("Her head has moved")
+  tab.type("Turn", "-12")
+  expect not note(tab).contains("Her head has moved")
+}
+
+const sheet = role(:img, "The portrait")
+
+fn has_circle(tab: BrowserTab, x: Int, y: Int, radius: Int) -> Bool {
+  [("cx", x), ("cy", y), ("r", radius)].all(
+    ((name, it)) => (number(tab, ".frozen", name) - it).abs() <= 2
+  )
+}
+
+test "a drag freezes a circle, even on a zoomed sheet, and only once it's been asked for" {
+  set_time_limit(120s)
+  tab = open_sketch()
+  tab.click(sheet)
+  expect tab.count(css(".frozen")) == 0
+  if each(false, true) {
+    tab.click("Zoom in")
+    wait(250ms)
+  }
+
+  tab.click("Freeze a circle")
+  tab.point_at(sheet, 1800.0, 2900.0)
+  tab.pointer_down()
+  tab.point_at(sheet, 2100.0, 3300.0)
+  expect tab.count(css(".draft")) == 1
+  tab.pointer_up()
+  expect tab.count(css(".draft")) == 0 and has_circle(tab, 1800, 2900, 500)
+}
+
+test "a click freezes a small circle, and the last circle is thawed without the others" {
+  set_time_limit(120s)
+  tab = open_sketch()
+  for x in [1000.0, 3000.0] {
+    tab.click("Freeze a circle")
+    tab.point_at(sheet, x, 2000.0)
+    tab.pointer_down()
+    tab.pointer_up()
+  }
+
+  tab.click("Thaw the last circle")
+  expect has_circle(tab, 1000, 2000, 300)
+  tab.click("Freeze the eyes")
+  tab.click("Thaw everything")
+  expect tab.count(css(".frozen")) == 0 and tab.is_visible("Freeze the eyes")
+}
+
+test "a circle that's interrupted freezes nothing" {
+  set_time_limit(120s)
+  tab = open_sketch()
+  tab.click("Freeze a circle")
+  tab.finger_down(sheet, 2000.0, 2000.0)
+  tab.finger_move(sheet, 2600.0, 2000.0)
+  expect tab.count(css(".draft")) == 1
+  if each(false, true) {
+    tab.cancel_touch()
+  } else {
+    tab.press("escape")
+    tab.finger_up()
+  }
+
+  expect tab.count(css(".draft, .frozen")) == 0
+}
