@@ -1,9 +1,15 @@
+import widgets/toasts
+import ./plotting
 import ./views/controls { Controls }
 import ./views/frost
 import ./views/line_panel { LinePanel }
+import ./views/plotter_panel { PlotterPanel }
 import ./views/progress { Progress }
 import ./views/sheet { Sheet }
 import ./views/stage { Stage }
+
+// `save` takes a Plot, so nothing can be downloaded while a crossing remains.
+claim never uses Files.download except [plotting.save]
 
 view Page() {
   <main class="studio dark" on.keydown.escape={frost.stop_circling()}>
@@ -22,6 +28,8 @@ view Page() {
     <div class="plotter">
       <frost.Panel/>
       <LinePanel/>
+      <PlotterPanel/>
     </div>
+    <toasts.ToastList/>
   </main>
 }

@@ -4,10 +4,10 @@ import ../line/geometry { sheet_width }
 
 // Sizes are in millimeters. The drawing is centered on the paper.
 pub table Paper | label: Str | width: F64 | height: F64 | drawing_width: F64 {
-  a5 | "A5" | 148.0 | 210.0 | 128.0
-  a4 | "A4" | 210.0 | 297.0 | 180.0
-  letter | "Letter" | 215.9 | 279.4 | 180.0
-  a3 | "A3" | 297.0 | 420.0 | 260.0
+  a5            | "A5"       | 148.0      | 210.0       | 128.0
+  a4            | "A4"       | 210.0      | 297.0       | 180.0
+  letter        | "Letter"   | 215.9      | 279.4       | 180.0
+  a3            | "A3"       | 297.0      | 420.0       | 260.0
 }
 
 pub Paper is Json

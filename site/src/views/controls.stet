@@ -142,7 +142,7 @@ view Angle(label: Str, degrees: Int, most: Int, on.slide: Int) {
     amount={degrees}
     low={-most}
     high={most}
-    unit="°"
+    reading="{degrees}°"
     on.slide={on.slide(value)}
   />
 }

@@ -5,6 +5,7 @@ import ../line/geometry { Point, sheet_height, sheet_width }
 import ../line/path_data { closed_line, dots, open_line }
 import ../line/portrait { Stage, joining_steps }
 import ../line/tour { Tour }
+import ../plotting
 import ../studio
 import ./frost
 
@@ -29,7 +30,7 @@ pub view Sheet() {
       >
         <frost.Areas/>
         if @shows_points { <Points/> }
-        <path class="line" d={line_of(@stage)} stroke-width="9"/>
+        <path class="line" d={line_of(@stage)} stroke-width={plotting.plotter.line_width()}/>
         if @stage is :untangling(tangle) {
           <path class="crossed" d={crossed_strokes(tangle.tour, tangle.crossings)}/>
         }

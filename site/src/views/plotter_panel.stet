@@ -1,0 +1,88 @@
+// The plotter's settings, the figures for the finished line, and the button that saves it.
+import icons { Icon }
+import ../plotter/machine { Paper }
+import ../plotter/timing { in_words, meters }
+import ../plotting { adjust }
+import ../studio
+import ./slider { Slider }
+
+const unknown = "…"
+
+pub view PlotterPanel() {
+  <section class="panel" aria-labelledby="plotter-title">
+    <h2 id="plotter-title">"Plotter"</h2>
+    <div class="segmented" role="group" aria-label="Paper">
+      for paper in Paper.all {
+        <button
+          aria-pressed={plotting.plotter.paper == paper}
+          on.click={adjust(it => it.paper = paper)}
+        >
+          {paper.label}
+        </button>
+      }
+    </div>
+    <Settings/>
+    <Figures/>
+    <Save/>
+  </section>
+}
+
+view Settings() {
+  <Slider
+    label="Pen"
+    amount={plotting.plotter.pen}
+    low={machine.thinnest_pen}
+    high={machine.thickest_pen}
+    reading="{plotting.plotter.pen_mm().to_fixed(1)} mm"
+    on.slide={adjust(it => it.pen = value)}
+  />
+  <Slider
+    label="Speed"
+    amount={plotting.plotter.speed}
+    low={machine.lowest_speed}
+    high={machine.highest_speed}
+    reading="{plotting.plotter.speed} mm/s"
+    on.slide={adjust(it => it.speed = value)}
+  />
+  <Slider
+    label="Acceleration"
+    amount={plotting.plotter.acceleration}
+    low={machine.lowest_acceleration}
+    high={machine.highest_acceleration}
+    step={50}
+    reading="{plotting.plotter.acceleration} mm/s²"
+    on.slide={adjust(it => it.acceleration = value)}
+  />
+}
+
+view Figures() {
+  live length =
+    studio.picture.plot().map(plot => "{meters(plot.tour, plotting.plotter).to_fixed(1)} m")
+  live time = plotting.timetable.map(it => in_words(it.seconds()))
+
+  <dl class="figures">
+    <div class="time"><dt>"Estimated drawing time"</dt><dd>{@time else unknown}</dd></div>
+    <div><dt>"Points"</dt><dd>{studio.picture.stipple.points.size.with_commas()}</dd></div>
+    <div><dt>"Length"</dt><dd>{@length else unknown}</dd></div>
+  </dl>
+}
+
+view Save() {
+  live is_ready = studio.picture.plot() is not none
+
+  <button
+    class="primary"
+    disabled={not @is_ready}
+    on.click={plotting.save(studio.picture.plot() else return)}
+  >
+    <Icon name={icons.download}/>
+    "Save as SVG"
+  </button>
+  <p class="hint">
+    if @is_ready {
+      "One closed path at true size. The pen never lifts."
+    } else {
+      "Saving waits until no crossings remain."
+    }
+  </p>
+}

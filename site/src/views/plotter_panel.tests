@@ -1,0 +1,74 @@
+import test_tabs { BrowserTab, css }
+import ../line/geometry { Point, Stroke }
+import ../line/samples { tour_of }
+import ../plotter/machine { Machine }
+import ../visits { line_points, open_sketch, path_of, status, wait_for_line }
+
+with test_tabs
+
+fn figures(tab: BrowserTab) -> List<Text> { tab.texts(css(".figures dd")) }
+
+fn strokes_of(points: [Point]) -> List<Stroke> {
+  List.filled_by(points.size, i => Stroke { from: points[i], to: points[(i + 1) % points.size] })
+}
+
+fn has_crossing(points: [Point]) -> Bool {
+  strokes = strokes_of(points)
+  for late in 0..strokes.size {
+    for early in (if late == strokes.size - 1 { 1 } else { 0 })..late - 1 {
+      if strokes[early].meets(strokes[late]) { return true }
+    }
+  }
+
+  false
+}
+
+test "saving waits for the last crossing, and waits again after a change" {
+  set_time_limit(120s)
+  tab = open_sketch()
+  always(
+    () => tab.is_disabled("Save as SVG") != status(tab).starts_with("One line"),
+    () => wait_for_line(tab),
+  )
+
+  expect not has_crossing(line_points(tab))
+  tab.click("Warm")
+  expect not tab.is_disabled("Save as SVG")
+  tab.click("Wry")
+  expect tab.is_disabled("Save as SVG")
+    and tab.is_visible("Saving waits until no crossings remain.")
+  expect figures(tab)[0] == "…" and figures(tab)[2] == "…"
+}
+
+test "the figures and the saved file are those of the line on the sheet" {
+  set_time_limit(120s)
+  tab = open_sketch()
+  wait_for_line(tab)
+  line = path_of(tab, ".line")
+  tab.click("A3")
+  tab.type("Pen", "7")
+  tab.type("Speed", "25")
+  tab.type("Acceleration", "300")
+  expect path_of(tab, ".line") == line
+  expect tab.texts(css(".panel .reading")) == ["0.7 mm", "25 mm/s", "300 mm/s²"]
+
+  // On A3, a unit is 0.065 mm.
+  points = line_points(tab)
+  var units = 0.0
+  for it in strokes_of(points) {
+    units += F64(it.to.x - it.from.x).hypot(F64(it.to.y - it.from.y))
+  }
+
+  seconds =
+    timing.schedule(tour_of(points), Machine { paper: :a3, speed: 25, acceleration: 300 }).seconds()
+  time = in_words(seconds)
+  expect figures(tab) == [time, points.size.with_commas(), "{(units * 0.000065).to_fixed(1)} m"]
+  expect (tab.attribute(css(".line"), "stroke-width") else "").starts_with("10.76")
+
+  tab.click("Save as SVG")
+  [file] = tab.downloads() else panic("there should be one download")
+  text = file.text()
+  expect text.contains("d=\"{line}\"") and text.contains("width=\"297mm\"")
+  expect text.contains("Estimated drawing time: {time}, at 25 mm/s and 300 mm/s².")
+  expect tab.is_visible("Saved {file.name}")
+}
