@@ -39,7 +39,7 @@ pub fn paint(shade: F64, x: F64, y: F64, mouth: Mouth) -> F64 {
   at = lip_place(x, y, mouth)
   lips = mix(
     shade * (1.0 - creases(x, y, mouth)),
-    if at.above > 0.0 { 0.38 } else { 0.55 },
+    if at.above > 0.0 { 0.36 } else { 0.46 },
     lip_cover(at),
   )
   opening = ramp(0.2, 0.1, max(at.above, at.below)) * ramp(1.1, 1.0, at.along.abs())
@@ -64,5 +64,5 @@ fn creases(x: F64, y: F64, mouth: Mouth) -> F64 {
   smile = max(fraction(mouth.smile) + 0.4 * fraction(mouth.smirk) * x.sign(), 0.0)
   down = (-3.7 - y) / 2.9
   fold = 1.9 + (1.1 + 0.7 * smile) * down * (2.0 - down)
-  0.3 * smile * ridge(x.abs() - fold, 0.5) * ridge(down - 0.55, 0.85)
+  0.24 * smile * ridge(x.abs() - fold, 0.5) * ridge(down - 0.55, 0.85)
 }

@@ -1,11 +1,13 @@
 circle {
-  fill: rgb(90 180 240 / 0.16);
+  fill: rgb(90 180 240 / 0.11);
   stroke: var(--frost);
-  stroke-width: 10;
+  stroke-dasharray: 4 26;
+  stroke-linecap: round;
+  stroke-width: 14;
 }
 
 circle.draft {
-  stroke-dasharray: 40 30;
+  stroke-dasharray: none;
 }
 
 button.icy {

@@ -34,3 +34,13 @@ path {
   cursor: crosshair;
   touch-action: none;
 }
+
+/* The top corners of the sheet are always bare, so the buttons hide nothing there. */
+.sheet :global(.zoomable-buttons) {
+  inset-block: 0.5rem auto;
+}
+
+.sheet :global(.zoomable-buttons > button) {
+  background: #ebe3d2;
+  color: var(--ink);
+}
