@@ -1,9 +1,21 @@
-import ./samples { points_at }
+import ./samples { points_at, random_points }
 
-test "the walk starts in the middle, and goes on to the nearest point that's left" {
+fn joined(points: [Point]) -> Tour {
   var stipple = Stipple()
-  stipple.replace_free(points_at([(0, 0), (2300, 2500), (1600, 2500), (2010, 2500), (2400, 2500)]))
-  expect join(stipple).order == [3, 1, 4, 2, 0]
+  stipple.replace_free(points)
+  join(stipple)
 }
 
-test "no points make an empty tour" { expect join(Stipple()).size() == 0 }
+test "the loop starts on the lips, and takes in each point on its cheaper side" {
+  tour = joined(points_at([(2200, 3300), (2000, 3100), (2000, 3250), (2100, 3100)]))
+  expect tour.order == [1, 2, 0, 3]
+}
+
+test "the loop so far is what joining only its own points would give" (seed: u16) {
+  tour = joined(random_points(seed, 60, 4000))
+  so_far = loop_so_far(tour, 1, 2)
+  expect so_far.size < 60
+  expect joined(tour.points.filter(point => so_far.has(point))).stops() == so_far
+}
+
+test "no points make an empty tour" { expect joined([]).size() == 0 }

@@ -14,13 +14,13 @@ fn bucket_of(point: Point) -> Int { point.y / bucket_size * columns + point.x / 
 
 // A point's id is its index in `points`.
 pub fn Buckets.new(points: [Point]) -> Buckets {
-  var entries = List.filled(columns * rows, List<Entry>())
-  for id, point in points { entries[bucket_of(point)].push(Entry { id, point }) }
-  Buckets { entries }
+  var buckets = Buckets { entries: List.filled(columns * rows, List<Entry>()) }
+  for id, point in points { buckets.add(id, point) }
+  buckets
 }
 
-pub fn Buckets.remove(edit self, id: Int, point: Point) {
-  @entries[bucket_of(point)].retain(entry => entry.id != id)
+pub fn Buckets.add(edit self, id: Int, point: Point) {
+  @entries[bucket_of(point)].push(Entry { id, point })
 }
 
 // The ids of up to `count` points, nearest first. One that's at the place itself is left out.

@@ -9,10 +9,10 @@ test "the buckets find what sorting every point does" (seed: u16, count: Count, 
   expect found == all[..min(5, all.size)]
 }
 
-test "a point isn't its own neighbor, and one that's removed isn't found" {
+test "a point isn't its own neighbor, and one that's added later is found" {
   points = points_at([(0, 0), (10, 0), (4000, 5000)])
   expect neighbors_of(points, 5) == [[1, 2], [0, 2], [1, 0]]
   var buckets = Buckets(points)
-  buckets.remove(1, points[1])
-  expect buckets.nearest(points[0], 1) == [2]
+  buckets.add(3, Point { x: 0, y: 5 })
+  expect buckets.nearest(points[0], 1) == [3]
 }

@@ -17,7 +17,7 @@ pub fn svg_file(plot: Plot, machine: Machine) -> SvgFile {
     <svg xmlns="http://www.w3.org/2000/svg" width="{paper.width}mm" height="{paper.height}mm" viewBox="{view_box(machine)}">
       <title>A Smile in One Line</title>
       <desc>{description(plot, machine, time)}</desc>
-      <path fill="none" stroke="black" stroke-width="{machine.line_width().to_fixed(2)}" stroke-linejoin="round" d="{closed_line(plot.tour)}"/>
+      <path fill="none" stroke="black" stroke-width="{machine.line_width().to_fixed(2)}" stroke-linejoin="round" d="{closed_line(plot.tour.stops())}"/>
     </svg>
 
     """

@@ -20,7 +20,7 @@ fn describe(picture: Portrait) -> Text {
   match picture.stage {
     :spacing(0) => "Scattering {points} points by darkness"
     :spacing(_) => "Spacing {points} points evenly"
-    :joining(_, _) => "Joining each point to its nearest"
+    :joining(_, _) => "Joining them into one loop, from the smile outward"
     :untangling(tangle) =>
       "Untangling, with {tangle.crossings.size.with_noun("crossing", "crossings")} left"
     :finished(plot, first_length) => {

@@ -2,7 +2,8 @@
 import extra/zoomable { Zoomable }
 import ../line/crossings { Crossing }
 import ../line/geometry { Point, sheet_height, sheet_width }
-import ../line/path_data { closed_line, dots, open_line }
+import ../line/joining { loop_so_far }
+import ../line/path_data { closed_line, dots }
 import ../line/portrait { Stage, joining_steps }
 import ../line/tour { Tour }
 import ../plotting
@@ -54,9 +55,9 @@ view Points() {
 fn line_of(stage: Stage) -> Text {
   match stage {
     :spacing(_) => ""
-    :joining(tour, done) => open_line(tour, tour.size() * done / joining_steps)
-    :untangling(tangle) => closed_line(tangle.tour)
-    :finished(plot, _) => closed_line(plot.tour)
+    :joining(tour, done) => closed_line(loop_so_far(tour, done, joining_steps))
+    :untangling(tangle) => closed_line(tangle.tour.stops())
+    :finished(plot, _) => closed_line(plot.tour.stops())
   }
 }
 
