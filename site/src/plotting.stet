@@ -1,15 +1,43 @@
-// The plotter's settings, what they make of the finished line, and saving it.
+// The plotter's settings, what they make of the finished line, playing it back and saving it.
 import widgets/toasts
 import ./line/crossings { Plot }
 import ./plotter/machine { Machine }
 import ./plotter/svg_file { svg_file }
-import ./plotter/timing { schedule }
+import ./plotter/timing { Schedule, schedule }
 import ./studio
+
+// However long the plotter would take, its playback takes this long.
+const playback_ms = 20_000.0
 
 pub var plotter = Machine {}
 
 // This is none until the line is finished.
 pub live timetable = studio.picture.plot().map(plot => schedule(plot.tour, @plotter))
+
+// How much of the drawing has been played back, from 0 to 1, or none if it isn't playing.
+var played: F64? = none
+
+// The plotter's own time at that moment of the playback.
+pub live pen_seconds = seconds_at(@played, @timetable)
+
+fn seconds_at(part: F64?, plan: Schedule?) -> F64? { (try part) * (try plan).seconds() }
+
+pub fn toggle_playback() { @played = if @played is none { 0.0 } else { none } }
+
+task play_back {
+  run while @played is not none
+
+  var last_frame = await Window.next_frame()
+  while @played is some(part) and part < 1.0 and @timetable is not none {
+    now = await Window.next_frame()
+
+    // A hidden tab gets no frames, so a long gap counts as a short one.
+    @played = part + min(now - last_frame, 250.0) / playback_ms
+    last_frame = now
+  }
+
+  @played = none
+}
 
 pub fn adjust(change: fn(edit Machine)) { change(edit @plotter) }
 

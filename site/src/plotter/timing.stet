@@ -1,6 +1,6 @@
 // Estimates how long the plotter takes. A line like this is nearly all corners, so its length over
 // the top speed would be far too hopeful: the pen spends most of its time braking and speeding up.
-import ../line/geometry { Stroke, rough_distance, ticks_per_unit }
+import ../line/geometry { Point, Stroke, rough_distance, ticks_per_unit }
 import ../line/tour { Tour }
 import ./machine { Machine }
 
@@ -8,6 +8,20 @@ import ./machine { Machine }
 pub data Schedule { arrivals: List<F64> } where arrivals.size >= 1
 
 pub fn Schedule.seconds(self) -> F64 { @arrivals[@arrivals.size - 1] }
+
+// The points that the pen has passed after some time, and last of all the place where it is then.
+pub fn Schedule.drawn_after(self, seconds: F64, tour: Tour) -> List<Point> {
+  passed = @arrivals.partition_point(arrival => arrival <= seconds).clamp(1, tour.size())
+  (left_at, due_at) = (@arrivals[passed - 1], @arrivals[passed])
+  part = ((seconds - left_at) / (due_at - left_at)).clamp(0.0, 1.0)
+  stroke = tour.stroke(passed - 1)
+  pen = Point.nearest(
+    F64(stroke.from.x) + F64(stroke.to.x - stroke.from.x) * part,
+    F64(stroke.from.y) + F64(stroke.to.y - stroke.from.y) * part,
+  )
+
+  List.filled_by(passed, place => tour.stop(place)) + [pen]
+}
 
 pub fn meters(tour: Tour, machine: Machine) -> F64 {
   F64(tour.length) / F64(ticks_per_unit) * machine.mm_per_unit() / 1000.0

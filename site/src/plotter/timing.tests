@@ -42,3 +42,11 @@ test "a time is rounded before it's put in words" {
   expect [0.0, 59.4, 59.6, 725.0, 3599.7, 4829.0, 7190.0].map(in_words)
     == ["0 s", "59 s", "1 min 0 s", "12 min 5 s", "1 h 0 min", "1 h 20 min", "2 h 0 min"]
 }
+
+test "the pen starts and ends at the first point, and is part of the way along a stroke between" {
+  square = tour_of(points_at([(0, 0), (2000, 0), (2000, 2000), (0, 2000)]))
+  plan = schedule(square, slow)
+  expect plan.drawn_after(0.0, square) == points_at([(0, 0), (0, 0)])
+  expect plan.drawn_after(4.95, square) == points_at([(0, 0), (2000, 0), (2000, 1000)])
+  expect plan.drawn_after(99.0, square) == square.stops() + points_at([(0, 0)])
+}

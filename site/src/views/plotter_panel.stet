@@ -23,7 +23,7 @@ pub view PlotterPanel() {
     </div>
     <Settings/>
     <Figures/>
-    <Save/>
+    <Actions/>
   </section>
 }
 
@@ -67,19 +67,32 @@ view Figures() {
   </dl>
 }
 
-view Save() {
+view Actions() {
   live is_ready = studio.picture.plot() is not none
 
-  <button
-    class="primary"
-    disabled={not @is_ready}
-    on.click={plotting.save(studio.picture.plot() else return)}
-  >
-    <Icon name={icons.download}/>
-    "Save as SVG"
-  </button>
-  <p class="hint">
-    if @is_ready {
+  <div class="pair">
+    <button disabled={not @is_ready} on.click={plotting.toggle_playback()}>
+      if plotting.pen_seconds is none {
+        <Icon name={icons.play}/>
+        "Watch the pen"
+      } else {
+        <Icon name={icons.square}/>
+        "Stop the pen"
+      }
+    </button>
+    <button
+      class="primary"
+      disabled={not @is_ready}
+      on.click={plotting.save(studio.picture.plot() else return)}
+    >
+      <Icon name={icons.download}/>
+      "Save as SVG"
+    </button>
+  </div>
+  <p class="hint plotter-note">
+    if plotting.pen_seconds is some(seconds) {
+      "This much would take {in_words(seconds)}."
+    } else if @is_ready {
       "One closed path at true size. The pen never lifts."
     } else {
       "Saving waits until no crossings remain."

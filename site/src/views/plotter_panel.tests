@@ -1,8 +1,8 @@
-import test_tabs { BrowserTab, css }
+import test_tabs { BrowserTab, css, wait }
 import ../line/geometry { Point, Stroke }
 import ../line/samples { tour_of }
 import ../plotter/machine { Machine }
-import ../visits { line_points, open_sketch, path_of, status, wait_for_line }
+import ../visits { line_points, open_sketch, path_of, points_in, status, wait_for_line }
 
 with test_tabs
 
@@ -71,4 +71,35 @@ test "the figures and the saved file are those of the line on the sheet" {
   expect text.contains("d=\"{line}\"") and text.contains("width=\"297mm\"")
   expect text.contains("Estimated drawing time: {time}, at 25 mm/s and 300 mm/s².")
   expect tab.is_visible("Saved {file.name}")
+}
+
+test "the pen retraces the line in twenty seconds, and stops early if asked or if the face changes" {
+  set_time_limit(120s)
+  tab = open_sketch()
+  expect tab.is_disabled("Watch the pen")
+  wait_for_line(tab)
+  points = line_points(tab)
+  tab.set_frame_rate(4)
+  tab.click("Watch the pen")
+  wait(10s)
+  drawn = points_in(path_of(tab, ".drawn"))
+  expect points.size * 4 / 10 < drawn.size < points.size * 6 / 10
+  expect drawn[..drawn.size - 1] == points[..drawn.size - 1]
+  expect tab.has_text(css(".plotter-note"), "This much would take")
+  wait(11s)
+  expect tab.count(css(".drawn, .faint")) == 0
+
+  tab.click("Watch the pen")
+  wait(1s)
+  tab.click("Stop the pen")
+  wait(1s)
+  expect tab.count(css(".drawn")) == 0
+
+  tab.click("Watch the pen")
+  wait(1s)
+  tab.click("Glum")
+  expect tab.count(css(".drawn")) == 0
+  tab.set_frame_rate(60)
+  wait_for_line(tab)
+  expect tab.count(css(".drawn")) == 0 and not tab.is_disabled("Watch the pen")
 }

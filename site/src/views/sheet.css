@@ -44,3 +44,13 @@ path {
   background: #ebe3d2;
   color: var(--ink);
 }
+
+.faint {
+  stroke: #e4ddcf;
+}
+
+.pen {
+  fill: var(--snag);
+  stroke: var(--paper);
+  stroke-width: 12;
+}

@@ -3,7 +3,7 @@ import extra/zoomable { Zoomable }
 import ../line/crossings { Crossing }
 import ../line/geometry { Point, sheet_height, sheet_width }
 import ../line/joining { loop_so_far }
-import ../line/path_data { closed_line, dots }
+import ../line/path_data { closed_line, dots, open_line }
 import ../line/portrait { Stage, joining_steps }
 import ../line/tour { Tour }
 import ../plotting
@@ -31,10 +31,11 @@ pub view Sheet() {
       >
         <frost.Areas/>
         if @shows_points { <Points/> }
-        <path class="line" d={line_of(@stage)} stroke-width={plotting.plotter.line_width()}/>
+        <path class="line" class.faint={plotting.pen_seconds is not none} d={line_of(@stage)} stroke-width={plotting.plotter.line_width()}/>
         if @stage is :untangling(tangle) {
           <path class="crossed" d={crossed_strokes(tangle.tour, tangle.crossings)}/>
         }
+        if plotting.pen_seconds is some(seconds) { <Playback seconds={seconds}/> }
       </svg>
     </Zoomable>
   </div>
@@ -50,6 +51,18 @@ view Points() {
   live points = studio.picture.stipple.points
 
   <path class="points" d={dots(@points)}/>
+}
+
+view Playback(seconds: F64) {
+  live drawn = drawn_after(seconds)
+
+  <path class="drawn" d={open_line(@drawn)} stroke-width={plotting.plotter.line_width()}/>
+  if @drawn.last() is some(pen) { <circle class="pen" cx={pen.x} cy={pen.y} r="34"/> }
+}
+
+fn drawn_after(seconds: F64) -> List<Point> {
+  plot = studio.picture.plot() else return []
+  (plotting.timetable else return []).drawn_after(seconds, plot.tour)
 }
 
 fn line_of(stage: Stage) -> Text {
