@@ -1,4 +1,5 @@
 // The plotter's settings, what they make of the finished line, playing it back and saving it.
+import storage
 import widgets/toasts
 import ./line/crossings { Plot }
 import ./plotter/machine { Machine }
@@ -9,7 +10,8 @@ import ./studio
 // However long the plotter would take, its playback takes this long.
 const playback_ms = 20_000.0
 
-pub var plotter = Machine {}
+live kept_plotter = storage.slot("plotter", Machine {})
+pub live plotter = @kept_plotter.value
 
 // This is none until the line is finished.
 pub live timetable = studio.picture.plot().map(plot => schedule(plot.tour, @plotter))
@@ -22,7 +24,9 @@ pub live pen_seconds = seconds_at(@played, @timetable)
 
 fn seconds_at(part: F64?, plan: Schedule?) -> F64? { (try part) * (try plan).seconds() }
 
-pub fn toggle_playback() { @played = if @played is none { 0.0 } else { none } }
+pub fn toggle_playback() {
+  @played = if @played is none { 0.0 } else { none }
+}
 
 task play_back {
   run while @played is not none
@@ -39,7 +43,11 @@ task play_back {
   @played = none
 }
 
-pub fn adjust(change: fn(edit Machine)) { change(edit @plotter) }
+pub fn adjust(change: fn(edit Machine)) {
+  var changed = copy @plotter
+  change(edit changed)
+  @kept_plotter.set(changed)
+}
 
 pub fn save(plot: Plot) {
   file = svg_file(plot, @plotter)

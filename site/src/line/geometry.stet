@@ -1,6 +1,8 @@
 // Points on the sheet, and exact answers about the strokes between them. Coordinates are whole
 // numbers, so no rounding can hide a crossing.
 
+import json { Json }
+
 pub const sheet_width = 4000
 pub const sheet_height = 5000
 
@@ -11,7 +13,7 @@ pub type Across = Int where 0 <= it <= sheet_width
 pub type Down = Int where 0 <= it <= sheet_height
 pub type Ticks = Int where 0 <= it <= 7000 * ticks_per_unit
 
-pub data Point { x: Across, y: Down }
+pub data Point is Json { x: Across, y: Down }
 
 // The point of the sheet that's nearest to a place, which may be off its edge.
 pub fn Point.nearest(x: F64, y: F64) -> Point {

@@ -1,4 +1,5 @@
 // The scattered points, and the frozen areas that hold some of them still.
+import json { Json }
 import ./geometry { Point, squared_distance }
 
 pub const smallest_radius = 80
@@ -7,7 +8,7 @@ pub const largest_radius = 1500
 pub type Radius = Int where smallest_radius <= it <= largest_radius
 
 // A frozen area is a circle, and includes its edge. It's either over an eye or drawn by hand.
-pub data Area { center: Point, radius: Radius, is_eye: Bool = false }
+pub data Area is Json { center: Point, radius: Radius, is_eye: Bool = false }
 
 pub fn Area.holds(self, point: Point) -> Bool {
   squared_distance(@center, point) <= @radius * @radius

@@ -31,7 +31,12 @@ pub view Sheet() {
       >
         <frost.Areas/>
         if @shows_points { <Points/> }
-        <path class="line" class.faint={plotting.pen_seconds is not none} d={line_of(@stage)} stroke-width={plotting.plotter.line_width()}/>
+        <path
+          class="line"
+          class.faint={plotting.pen_seconds is not none}
+          d={line_of(@stage)}
+          stroke-width={plotting.plotter.line_width()}
+        />
         if @stage is :untangling(tangle) {
           <path class="crossed" d={crossed_strokes(tangle.tour, tangle.crossings)}/>
         }

@@ -43,3 +43,10 @@
   box-shadow: 0 0 18px 4px rgb(255 217 138 / 0.6);
   color: #4a3208;
 }
+
+.caption {
+  display: flex;
+  align-items: center;
+  justify-content: space-between;
+  margin-block: -6px -10px;
+}

@@ -1,5 +1,6 @@
 // The sitter in clay. Dragging her turns her head, and the lamp can be dragged round her.
 import icons { Icon }
+import ../choices { Choices }
 import ../face/sitting { most_lamp_across, most_lamp_height, most_lean, most_turn }
 import ../studio { choose }
 import ./clay { Clay }
@@ -76,5 +77,11 @@ pub view Stage() {
       <Icon name={icons.sun}/>
     </div>
   </div>
-  <p class="hint">"Drag her head to turn it, or drag the lamp."</p>
+  <div class="caption">
+    <p class="hint">"Drag her head, or drag the lamp."</p>
+    <button class="ghost small" on.click={choose(it => it = Choices { detail: it.detail })}>
+      <Icon name={icons.rotate_ccw}/>
+      "Reset"
+    </button>
+  </div>
 }
