@@ -2,7 +2,7 @@
 import random
 import ./face/lighting { light }
 import ./face/sculpture { sculpt }
-import ./face/sitting { Eyes, Pose }
+import ./face/sitting { Eyes, Hairstyle, Pose }
 import ./line/geometry { rough_distance }
 import ./line/portrait { Portrait }
 import ./line/stipple { Stipple }
@@ -31,6 +31,7 @@ fn longest_stroke(tour: Tour) -> Int {
 fn any_choices(seed: Int, detail: Detail) -> Choices {
   var rng = random.new(seed)
   face = Face {
+    hair: Hairstyle.all[seed % 3],
     mouth: Mouth { smile: rng.below(201) - 100, open: rng.below(101), smirk: rng.below(201) - 100 },
     eyes: Eyes { open: rng.below(101), gaze: rng.below(201) - 100, brows: rng.below(201) - 100 },
     pose: Pose { turn: rng.below(71) - 35, nod: rng.below(31) - 15, tilt: rng.below(31) - 15 },

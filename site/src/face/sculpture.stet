@@ -30,7 +30,7 @@ const eye_radius = 345
 pub fn sculpt(face: Face) -> Relief {
   var relief = Relief()
   relief.add(posed(head.mesh(face), face.pose), mark => head.paint(mark, face))
-  relief.add(posed(hair.mesh(), face.pose), hair.paint)
+  relief.add(posed(hair.mesh(face.hair), face.pose), hair.paint)
   relief.add(body(), body_paint)
   relief
 }

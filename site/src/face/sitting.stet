@@ -19,7 +19,20 @@ pub data Mouth is Json { smile: Balance = 60, open: Amount = 0, smirk: Balance =
 pub data Eyes is Json { open: Amount = 70, gaze: Balance = 0, brows: Balance = 15 }
 pub data Pose is Json { turn: Turn = -12, nod: Lean = 0, tilt: Lean = 4 }
 
-pub data Face is Json { mouth: Mouth = Mouth {}, eyes: Eyes = Eyes {}, pose: Pose = Pose {} }
+pub table Hairstyle | label: Str {
+  bob               | "Bob"
+  waves             | "Waves"
+  crop              | "Crop"
+}
+
+pub Hairstyle is Json
+
+pub data Face is Json {
+  mouth: Mouth = Mouth {},
+  eyes: Eyes = Eyes {},
+  pose: Pose = Pose {},
+  hair: Hairstyle = :bob,
+}
 
 // The fill is the light that the room throws back into the shadows.
 pub data Lamp is Json { across: LampAcross = -38, height: LampHeight = 28, fill: Amount = 60 }

@@ -1,7 +1,9 @@
 // The sliders for the face and the lamp, a few to each tab.
 import widgets/tabs
 import ../choices { Smile }
-import ../face/sitting { Mouth, fraction, most_lamp_across, most_lamp_height, most_lean, most_turn }
+import ../face/sitting {
+  Hairstyle, Mouth, fraction, most_lamp_across, most_lamp_height, most_lean, most_turn,
+}
 import ../studio { choose }
 import ./slider { Slider }
 
@@ -9,6 +11,7 @@ table Topic | label: Str {
   smile     | "Smile"
   eyes      | "Eyes"
   pose      | "Pose"
+  hair      | "Hair"
   lamp      | "Lamp"
 }
 
@@ -29,6 +32,7 @@ pub view Controls() {
       :smile => <SmileControls/>
       :eyes => <EyeControls/>
       :pose => <PoseControls/>
+      :hair => <HairControls/>
       :lamp => <LampControls/>
     }
   </tabs.Panel>
@@ -116,6 +120,19 @@ view PoseControls() {
     most={most_lean}
     on.slide={choose(it => it.face.pose.tilt = value)}
   />
+}
+
+view HairControls() {
+  <div class="segmented" role="group" aria-label="Hairstyle">
+    for style in Hairstyle.all {
+      <button
+        aria-pressed={studio.choices.face.hair == style}
+        on.click={choose(it => it.face.hair = style)}
+      >
+        {style.label}
+      </button>
+    }
+  </div>
 }
 
 view LampControls() {

@@ -17,7 +17,7 @@ test "a ready-made smile sets the sliders, and stays marked until one is moved" 
   expect tab.count(css(".smiles [aria-pressed=true]")) == 0
 }
 
-test "every slider changes its own part of the picture" {
+test "every control changes its own part of the picture" {
   set_time_limit(120s)
   tab = open_tab("/")
   settings = [
@@ -33,7 +33,10 @@ test "every slider changes its own part of the picture" {
     expect sliders.all(((label, amount)) => tab.value(label) == "{amount}")
   }
 
+  tab.click(role(:tab, "Hair"))
+  tab.click("Waves")
   face = Face {
+    hair: :waves,
     mouth: Mouth { smile: -30, open: 40, smirk: 50 },
     eyes: Eyes { open: 90, gaze: -60, brows: 80 },
     pose: Pose { turn: 20, nod: -7, tilt: 11 },
