@@ -4,8 +4,8 @@ import ./face/sitting { Face, Lamp, Mouth }
 import ./line/scatter { Gap }
 
 pub table Detail | label: Str  | gap: Gap {
-  sketch         | "Sketch"    | 26
-  study          | "Study"     | 19
+  sketch         | "Sketch"    | 23
+  study          | "Study"     | 18
   portrait       | "Portrait"  | 14
   engraving      | "Engraving" | 11
 }
@@ -18,7 +18,7 @@ pub table Smile | label: Str | mouth: Mouth {
   calm          | "Calm"     | Mouth { smile: 10 }
   warm          | "Warm"     | Mouth { smile: 60 }
   beaming       | "Beaming"  | Mouth { smile: 100, open: 75 }
-  wry           | "Wry"      | Mouth { smile: 30, smirk: 85 }
+  wry           | "Wry"      | Mouth { smile: 35, smirk: -80 }
   amazed        | "Amazed"   | Mouth { smile: -10, open: 100 }
   glum          | "Glum"     | Mouth { smile: -75 }
 }

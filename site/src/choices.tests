@@ -50,5 +50,5 @@ test "the darkest engraving and the palest sketch are both finished" {
   set_time_limit(120s)
   darkest = grown(Choices { lamp: Lamp { across: 80, height: -60, fill: 0 }, detail: :engraving })
   palest = grown(Choices { lamp: Lamp { across: 0, height: 0, fill: 100 }, detail: :sketch })
-  expect darkest.size() > 40_000 and 1000 < palest.size() < 4000
+  expect darkest.size() > 40_000 and 4000 < palest.size() < 5000
 }

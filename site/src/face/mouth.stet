@@ -13,7 +13,7 @@ fn lip_place(x: F64, y: F64, mouth: Mouth) -> LipPlace {
   along = (x - 0.3 * smirk) / (2.45 + 0.6 * max(smile, -0.2))
   bend = min(along * along, 1.4)
   arch = max(1.0 - bend, 0.0)
-  seam = resting_height + smile * (1.05 * bend - 0.28) + smirk * 0.45 * along * bend.sqrt()
+  seam = resting_height + smile * (1.05 * bend - 0.28) + smirk * 0.7 * along * bend.sqrt()
   LipPlace {
     along,
     arch,
@@ -43,7 +43,7 @@ pub fn paint(shade: F64, x: F64, y: F64, mouth: Mouth) -> F64 {
     lip_cover(at),
   )
   opening = ramp(0.2, 0.1, max(at.above, at.below)) * ramp(1.1, 1.0, at.along.abs())
-  mix(lips, 2.4 * teeth(at), opening)
+  mix(lips, 2.4 * teeth(at, mouth), opening)
 }
 
 fn lip_cover(at: LipPlace) -> F64 {
@@ -53,9 +53,10 @@ fn lip_cover(at: LipPlace) -> F64 {
   upper * lower * ramp(1.02, 0.96, at.along.abs())
 }
 
-// The upper teeth, which a dark gap separates from the lips.
-fn teeth(at: LipPlace) -> F64 {
-  ramp(-0.02, -0.1, max(at.above, at.below)) * ramp(-1.0, -0.88, at.above)
+// The upper teeth, which a dark gap separates from the lips. A broad smile shows more of them.
+fn teeth(at: LipPlace, mouth: Mouth) -> F64 {
+  shown = mix(0.5, 1.0, max(fraction(mouth.smile), 0.0))
+  ramp(-0.02, -0.1, max(at.above, at.below)) * ramp(-shown, 0.12 - shown, at.above)
     * ramp(0.84, 0.7, at.along.abs())
 }
 
