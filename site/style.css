@@ -83,6 +83,7 @@ h1 {
 }
 
 .hint {
+  margin: 0;
   color: var(--muted-foreground);
   font-size: 0.8rem;
 }

@@ -77,3 +77,14 @@ test "random use never breaks the page" {
   tab.set_frame_rate(2)
   tab.run_random_steps(30)
 }
+
+test "the page fits a phone, and brings the sheet back into view to draw on it" {
+  set_time_limit(120s)
+  tab = open_sketch()
+  tab.resize(360, 740)
+  expect not tab.overflows_horizontally(css("html"))
+  tab.click("A3")
+  expect tab.bounding_box(css(".sheet")).y < -100.0
+  tab.click("Freeze a circle")
+  expect tab.bounding_box(css(".sheet")).y > -1.0
+}

@@ -2,7 +2,7 @@
 import test_tabs { BrowserTab, becomes_true, css, open_tab }
 import ./line/geometry { Point }
 
-// A sketch has a third of the usual points, so it grows much sooner.
+// A sketch has far fewer points than usual, so it grows much sooner.
 pub fn open_sketch() -> BrowserTab {
   tab = open_tab("/")
   tab.click("Sketch")

@@ -97,6 +97,9 @@ view EyeControls() {
     low={-100}
     on.slide={choose(it => it.face.eyes.brows = value)}
   />
+  if not studio.frozen_eyes.is_empty() {
+    <p class="hint">"Her eyes are frozen, so the line won't follow them until they're thawed."</p>
+  }
 }
 
 view PoseControls() {

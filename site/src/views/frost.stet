@@ -13,6 +13,11 @@ data Draft { area: Area, pointer: Int, is_stretched: Bool = false }
 pub var is_circling = false
 var draft: Draft? = none
 
+fn start_circling() {
+  @is_circling = true
+  Window.scroll_into_view("sheet")
+}
+
 pub fn begin_circle(event: PointerEvent, place: Point) {
   if not @is_circling or event.button != 0 { return }
 
@@ -78,7 +83,7 @@ pub view Panel() {
       <button
         class.icy={@is_circling}
         aria-pressed={@is_circling}
-        on.click={if @is_circling { stop_circling() } else { @is_circling = true }}
+        on.click={if @is_circling { stop_circling() } else { start_circling() }}
       >
         <Icon name={icons.circle_dashed}/>
         "Freeze a circle"

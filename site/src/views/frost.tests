@@ -62,6 +62,8 @@ test "the page says when the head has turned away from its frozen eyes" {
   expect note(tab).contains("Her head has moved")
   tab.type("Turn", "-12")
   expect not note(tab).contains("Her head has moved")
+  tab.click(role(:tab, "Eyes"))
+  expect tab.has_text(css(".controls"), "Her eyes are frozen")
 }
 
 const sheet = role(:img, "The portrait")

@@ -67,11 +67,16 @@ view Figures() {
   </dl>
 }
 
+fn watch_or_stop() {
+  plotting.toggle_playback()
+  Window.scroll_into_view("sheet")
+}
+
 view Actions() {
   live is_ready = studio.picture.plot() is not none
 
   <div class="pair">
-    <button disabled={not @is_ready} on.click={plotting.toggle_playback()}>
+    <button disabled={not @is_ready} on.click={watch_or_stop()}>
       if plotting.pen_seconds is none {
         <Icon name={icons.play}/>
         "Watch the pen"

@@ -17,7 +17,7 @@ pub view Sheet() {
   live stage = studio.picture.stage
   live shows_points = @stage is :spacing(_) | :joining(_, _)
 
-  <div class="sheet">
+  <div class="sheet" id="sheet">
     <Zoomable label="The sheet">
       <svg
         viewBox="{-margin} {-margin} {sheet_width + 2 * margin} {sheet_height + 2 * margin}"

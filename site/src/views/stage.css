@@ -48,5 +48,13 @@
   display: flex;
   align-items: center;
   justify-content: space-between;
-  margin-block: -6px -10px;
+  margin-block: -6px -8px;
+}
+
+/* On a phone the controls come first, so that they're on screen together with the sheet. */
+@media (max-width: 720px) {
+  .stage,
+  .caption {
+    order: 1;
+  }
 }

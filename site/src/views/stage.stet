@@ -15,13 +15,26 @@ type Grip = lamp | head(x: F64, y: F64, turn: Int, nod: Int)
 
 var grip: Grip? = none
 
-fn take_hold(event: PointerEvent) {
-  if event.button != 0 { return }
+// Only the pointer that took hold can drag, so a second finger doesn't make the head jump.
+var holder = 0
+
+fn take_hold(event: PointerEvent, wanted: Grip) {
+  if event.button != 0 or @grip is not none { return }
+  @grip = wanted
+  @holder = event.id
+}
+
+fn let_go(event: PointerEvent) {
+  if event.id == @holder { @grip = none }
+}
+
+fn head_grip(event: PointerEvent) -> Grip {
   pose = studio.choices.face.pose
-  @grip = :head(event.x, event.y, pose.turn, pose.nod)
+  :head(event.x, event.y, pose.turn, pose.nod)
 }
 
 fn drag(event: PointerEvent) {
+  if event.id != @holder { return }
   match @grip else return {
     :lamp => {
       across =
@@ -57,10 +70,10 @@ pub view Stage() {
   <div
     class="stage"
     class.held={@grip is not none}
-    on.pointerdown={take_hold(event)}
+    on.pointerdown={take_hold(event, head_grip(event))}
     on.pointermove={drag(event)}
-    on.pointerup={@grip = none}
-    on.pointercancel={@grip = none}
+    on.pointerup={let_go(event)}
+    on.pointercancel={let_go(event)}
   >
     <div class="glow" style.left="{@left}%" style.top="{@top}%"></div>
     <Clay tones={studio.tones}/>
@@ -70,7 +83,7 @@ pub view Stage() {
       style.top="{@top}%"
       on.pointerdown={
         event.stop_propagation()
-        if event.button == 0 { @grip = :lamp }
+        take_hold(event, :lamp)
       }
       on.pointermove={}
     >

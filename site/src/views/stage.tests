@@ -30,3 +30,15 @@ test "dragging the lamp moves the light, and leaves the head alone" {
   tab.click(role(:tab, "Pose"))
   expect tab.value("Turn") == "-12"
 }
+
+test "a second finger doesn't move the head, and an interrupted touch lets go of it" {
+  set_time_limit(120s)
+  tab = open_tab("/")
+  tab.click(role(:tab, "Pose"))
+  tab.finger_down(css(".stage"), 150.0, 200.0)
+  tab.finger_down(css(".stage"), 250.0, 200.0, finger: 2)
+  tab.finger_move(css(".stage"), 290.0, 200.0, finger: 2)
+  expect tab.value("Turn") == "-12" and tab.count(css(".held")) == 1
+  tab.cancel_touch()
+  expect tab.count(css(".held")) == 0
+}
