@@ -54,6 +54,7 @@ pub fn Portrait.regrow(edit self, tones: Tones, gap: Gap) {
 
 pub fn Portrait.freeze(edit self, area: Area) {
   claim @stipple.points == old @stipple.points and @stipple.areas.has(area)
+  claim every other in old @stipple.areas { @stipple.areas.has(other) }
 
   @stipple.freeze(area)
 }
@@ -69,6 +70,9 @@ pub fn Portrait.thaw(edit self, area: Area) {
 pub fn Portrait.grow(edit self, tones: Tones) {
   claim @stipple.areas == old @stipple.areas
   claim held_still(@stipple.areas, old @stipple.points, @stipple.points)
+  claim if old @stage is :untangling(before) and @stage is :untangling(after) {
+    after.tour.length <= before.tour.length
+  }
 
   @stage = match replace(edit @stage, :spacing(0)) {
     :spacing(done) if done < spacing_rounds => {

@@ -14,7 +14,14 @@ pub fn Area.holds(self, point: Point) -> Bool {
   squared_distance(@center, point) <= @radius * @radius
 }
 
-pub fn is_frozen(point: Point, areas: [Area]) -> Bool { areas.any(area => area.holds(point)) }
+pub fn is_frozen(point: Point, areas: [Area]) -> Bool {
+  claim result == any area in areas {
+    spec (across, down) = (point.x - area.center.x, point.y - area.center.y)
+    across * across + down * down <= area.radius * area.radius
+  }
+
+  areas.any(area => area.holds(point))
+}
 
 pub type Stipple { pub readonly points: List<Point>, pub readonly areas: List<Area> }
   // No two points share a spot, or the line would have to pass through it twice.

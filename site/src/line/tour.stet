@@ -96,10 +96,20 @@ pub fn Tour.size(self) -> Size { @order.size }
 // The point that the pen reaches at a place in the order.
 pub fn Tour.stop(self, place: Int) -> Point { @points[@order[place]] }
 
-pub fn Tour.stops(self) -> List<Point> { @order.map(id => @points[id]) }
+// The points as the pen reaches them, which is what's drawn and saved.
+pub fn Tour.stops(self) -> List<Point> {
+  claim result.size == @points.size
+  claim every place, point in result { point == @stop(place) }
+  claim every id, point in @points { result[@places[id]] == point }
+
+  @order.map(id => @points[id])
+}
 
 // The stroke that leaves a place. The last one goes back to the start.
 pub fn Tour.stroke(self, place: Int) -> Stroke {
+  require 0 <= place < @size()
+  claim result.from == @stop(place) and result.to == @stop((place + 1) % @size())
+
   Stroke { from: @stop(place), to: @stop(place_after(place, @size())) }
 }
 
