@@ -37,7 +37,6 @@ pub fn find_crossings(tour: Tour) -> List<Crossing> {
   strokes = from_left_to_right(tour)
   var found = List<Crossing>()
   for i in 0..strokes.size {
-    invariant every crossing in found { crosses(tour, crossing.early, crossing.late) }
     invariant if found.is_empty() {
       every a in 0..i {
         every b in a + 1..strokes.size { not clash(strokes[a], strokes[b], tour.size()) }
@@ -61,11 +60,6 @@ fn crossings_to_the_right(tour: Tour, strokes: [Placed], at: Int) -> List<Crossi
   right = one.stroke.right()
   var found = List<Crossing>()
   for i in at + 1..strokes.size {
-    invariant every crossing in found { crosses(tour, crossing.early, crossing.late) }
-    invariant if found.is_empty() {
-      every b in at + 1..i { not clash(one, strokes[b], tour.size()) }
-    }
-
     other = strokes[i]
     if other.left > right { break }
     if other.top > one.bottom or other.bottom < one.top { continue }

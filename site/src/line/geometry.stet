@@ -81,6 +81,7 @@ pub proof fn sharing_a_place_is_meeting(a: Stroke, b: Stroke, on_a: Int, on_b: I
   require between(a.from.y, a.to.y, on_a, whole) == between(b.from.y, b.to.y, on_b, whole)
   claim a.meets(b)
 
+  // The shared place is within both strokes' bounds, and on both of their lines.
   stays_between(a.from.x, a.to.x, on_a, whole)
   stays_between(a.from.y, a.to.y, on_a, whole)
   stays_between(b.from.x, b.to.x, on_b, whole)

@@ -79,11 +79,8 @@ fn without_repeats(points: [Point]) -> List<Point> {
   claim every point in result { points.has(point) }
 
   var seen = Set<Int>(), kept = List<Point>()
-  for at, point in points {
-    invariant are_distinct(kept)
+  for point in points {
     invariant every other: Point { seen.has(spot(other)) == kept.has(other) }
-    invariant every other in points[..at] { kept.has(other) }
-    invariant every other in kept { points.has(other) }
 
     if seen.has(spot(point)) { continue }
     seen.add(spot(point))

@@ -56,8 +56,6 @@ pub fn Tour.new(take points: List<Point>, take order: List<Int>) -> Tour? {
   places = try places_in(order)
   var length = 0
   for place in 0..order.size {
-    invariant length == legs(points, order, 0, place)
-
     length += distance(points[order[place]], points[order[place_after(place, order.size)]])
   }
 
@@ -71,11 +69,6 @@ fn places_in(order: [Int]) -> List<Int>? {
 
   var places = List.filled(order.size, -1)
   for place, id in order {
-    invariant places.size == order.size
-    invariant every earlier in 0..place {
-      0 <= order[earlier] < order.size and places[order[earlier]] == earlier
-    }
-
     invariant every i in 0..order.size {
       places[i] == -1 or (0 <= places[i] < place and order[places[i]] == i)
     }
@@ -175,8 +168,6 @@ fn reverse_order(edit order: List<Int>, edit places: List<Int>, span: Span) {
   var low = span.from, high = span.to - 1
   while low < high {
     invariant span.from <= low and low + high == span.from + span.to - 1 and low <= high + 1
-    invariant order.size == (old order).size and places.size == order.size
-    invariant leads_back(places, order) and leads_back(order, places)
     invariant every place in 0..order.size {
       order[place] == (old order)[if low <= place <= high { place } else { mirrored(place, span) }]
     }

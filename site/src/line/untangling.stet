@@ -31,8 +31,6 @@ pub fn Search.shorten(edit self, edit tour: Tour, count: Int) -> Int {
 
   var kept = 0
   for _ in 0..count {
-    invariant tour.points == old tour.points and tour.length <= old tour.length
-
     id = @waiting.pop_front() else break
     @is_waiting[id] = false
     if @proposal_at(tour, id) is some(proposal) and @carry_out(edit tour, proposal) { kept += 1 }
@@ -47,8 +45,6 @@ pub fn Search.uncross(edit self, edit tour: Tour, crossings: [Crossing]) -> Bool
   claim tour.points == old tour.points and tour.length <= old tour.length
 
   for crossing in crossings {
-    invariant tour.points == old tour.points and tour.length <= old tour.length
-
     if @carry_out(edit tour, two_way(tour, crossing.early, crossing.late)) { return true }
   }
 

@@ -8,6 +8,7 @@ proof fn only_the_ends_change(points: [Point], after: [Int], before: [Int], span
   spec old_ends = leg(points, before, span.from - 1) + leg(points, before, span.to - 1)
   claim closed_length(points, after) - new_ends == closed_length(points, before) - old_ends
 
+  // The strokes before the span, after it and inside it each add up as they did.
   splits_around(points, after, span)
   splits_around(points, before, span)
   same_outside(points, after, before, span, 0, span.from - 1)
