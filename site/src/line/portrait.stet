@@ -111,7 +111,7 @@ fn untangle(take tangle: Tangle) -> Stage {
     }
   }
 
-  _ = tangle.search.shorten(edit tangle.tour, max(tangle.tour.size() / untangling_pace, 50))
+  tangle.search.shorten(edit tangle.tour, max(tangle.tour.size() / untangling_pace, 50))
   tangle.crossings = find_crossings(tangle.tour)
   :untangling(tangle)
 }

@@ -25,18 +25,15 @@ pub fn Search.new(tour: Tour) -> Search {
 
 pub fn Search.is_idle(self) -> Bool { @waiting.is_empty() }
 
-// Tries up to `count` of the waiting points, and returns how many moves were kept.
-pub fn Search.shorten(edit self, edit tour: Tour, count: Int) -> Int {
+// Tries up to `count` of the waiting points.
+pub fn Search.shorten(edit self, edit tour: Tour, count: Int) {
   claim tour.points == old tour.points and tour.length <= old tour.length
 
-  var kept = 0
   for _ in 0..count {
     id = @waiting.pop_front() else break
     @is_waiting[id] = false
-    if @proposal_at(tour, id) is some(proposal) and @carry_out(edit tour, proposal) { kept += 1 }
+    if @proposal_at(tour, id) is some(proposal) { _ = @carry_out(edit tour, proposal) }
   }
-
-  kept
 }
 
 // Undoes one of the crossings, which may be between strokes too long for their ends to be

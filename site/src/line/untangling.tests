@@ -6,7 +6,7 @@ import ./samples { random_points, tour_of }
 fn untangled(take tour: Tour) -> Tour {
   var search = Search(tour)
   loop {
-    while not search.is_idle() { _ = search.shorten(edit tour, 100) }
+    while not search.is_idle() { search.shorten(edit tour, 100) }
     if not search.uncross(edit tour, find_crossings(tour)) { return tour }
   }
 }
