@@ -1,6 +1,6 @@
 // What the page tests share: ways to wait for the line, and to read it back from the screen.
 import test_tabs { BrowserTab, becomes_true, css, open_tab }
-import ./line/geometry { Point }
+import ./line/geometry { Point, Stroke }
 
 // A sketch has far fewer points than usual, so it grows much sooner.
 pub fn open_sketch() -> BrowserTab {
@@ -35,3 +35,29 @@ pub fn points_in(path: Str) -> List<Point> {
 pub fn line_points(tab: BrowserTab) -> List<Point> { points_in(path_of(tab, ".line")) }
 
 pub fn in_order(points: [Point]) -> List<Point> { points.sorted_by(it => (it.x, it.y)) }
+
+fn strokes_of(points: [Point]) -> List<Stroke> {
+  List.filled_by(points.size, i => Stroke { from: points[i], to: points[(i + 1) % points.size] })
+}
+
+pub fn length_of(points: [Point]) -> F64 {
+  var units = 0.0
+  for it in strokes_of(points) {
+    units += F64(it.to.x - it.from.x).hypot(F64(it.to.y - it.from.y))
+  }
+
+  units
+}
+
+// This tries every pair of strokes, and shares nothing with the page's sweep.
+pub fn crossing_count(points: [Point]) -> Int {
+  strokes = strokes_of(points)
+  var count = 0
+  for late in 2..strokes.size {
+    for early in (if late == strokes.size - 1 { 1 } else { 0 })..late - 1 {
+      if strokes[early].meets(strokes[late]) { count += 1 }
+    }
+  }
+
+  count
+}

@@ -1,27 +1,13 @@
 import test_tabs { BrowserTab, css, wait }
-import ../line/geometry { Point, Stroke }
 import ../line/samples { tour_of }
 import ../plotter/machine { Machine }
-import ../visits { line_points, open_sketch, path_of, points_in, status, wait_for_line }
+import ../visits {
+  crossing_count, length_of, line_points, open_sketch, path_of, points_in, status, wait_for_line,
+}
 
 with test_tabs
 
 fn figures(tab: BrowserTab) -> List<Text> { tab.texts(css(".figures dd")) }
-
-fn strokes_of(points: [Point]) -> List<Stroke> {
-  List.filled_by(points.size, i => Stroke { from: points[i], to: points[(i + 1) % points.size] })
-}
-
-fn has_crossing(points: [Point]) -> Bool {
-  strokes = strokes_of(points)
-  for late in 0..strokes.size {
-    for early in (if late == strokes.size - 1 { 1 } else { 0 })..late - 1 {
-      if strokes[early].meets(strokes[late]) { return true }
-    }
-  }
-
-  false
-}
 
 test "saving waits for the last crossing, and waits again after a change" {
   set_time_limit(120s)
@@ -31,7 +17,7 @@ test "saving waits for the last crossing, and waits again after a change" {
     () => wait_for_line(tab),
   )
 
-  expect not has_crossing(line_points(tab))
+  expect crossing_count(line_points(tab)) == 0
   tab.click("Warm")
   expect not tab.is_disabled("Save as SVG")
   tab.click("Wry")
@@ -54,10 +40,7 @@ test "the figures and the saved file are those of the line on the sheet" {
 
   // On A3, a unit is 0.065 mm.
   points = line_points(tab)
-  var units = 0.0
-  for it in strokes_of(points) {
-    units += F64(it.to.x - it.from.x).hypot(F64(it.to.y - it.from.y))
-  }
+  units = length_of(points)
 
   seconds =
     timing.schedule(tour_of(points), Machine { paper: :a3, speed: 25, acceleration: 300 }).seconds()

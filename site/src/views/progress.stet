@@ -21,6 +21,7 @@ fn describe(picture: Portrait) -> Text {
     :spacing(0) => "Scattering {points} points by darkness"
     :spacing(_) => "Spacing {points} points evenly"
     :joining(_, _) => "Joining them into one loop, from the smile outward"
+    :untangling(tangle) if tangle.crossings.is_empty() => "Looking for the last shortcuts"
     :untangling(tangle) =>
       "Untangling, with {tangle.crossings.size.with_noun("crossing", "crossings")} left"
     :finished(plot, first_length) => {
