@@ -12,6 +12,7 @@
   --snag: #e0402a;
 }
 
+html,
 body {
   background: #191614;
 }
@@ -91,13 +92,13 @@ h1 {
 .easel {
   grid-area: easel;
   display: grid;
-  align-content: center;
+  align-content: start;
   gap: 14px;
   width: max(20rem, calc((100dvh - 112px) * 22 / 27));
   max-width: 100%;
 }
 
-@media (max-width: 1060px) {
+@media (max-width: 1180px) {
   .studio {
     grid-template:
       "header easel" auto

@@ -19,6 +19,6 @@ pub table Smile | label: Str | mouth: Mouth {
   warm          | "Warm"     | Mouth { smile: 60 }
   beaming       | "Beaming"  | Mouth { smile: 100, open: 75 }
   wry           | "Wry"      | Mouth { smile: 35, smirk: -80 }
-  amazed        | "Amazed"   | Mouth { smile: -10, open: 100 }
+  amazed        | "Amazed"   | Mouth { smile: 20, open: 100 }
   glum          | "Glum"     | Mouth { smile: -75 }
 }
