@@ -63,7 +63,7 @@ task grow {
   restart on @scatter_count
 
   await sleep(settling_time)
-  while @picture.plot() is none {
+  while @picture.is_growing() {
     _ = await Window.next_frame()
     @picture.grow(@tones)
   }

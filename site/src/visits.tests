@@ -1,11 +1,27 @@
 // What the page tests share: ways to wait for the line, and to read it back from the screen.
-import test_tabs { BrowserTab, becomes_true, css, open_tab }
+import json
+import test_tabs { BrowserTab, becomes_true, css, open_blank_tab, open_tab }
+import ./frozen { Frost }
 import ./line/geometry { Point, Stroke }
+import ./line/stipple { Area }
 
 // A sketch has far fewer points than usual, so it grows much sooner.
 pub fn open_sketch() -> BrowserTab {
   tab = open_tab("/")
   tab.click("Sketch")
+  tab
+}
+
+// Opens the page as if an earlier visit had frozen the whole sheet, with just these points on it.
+pub fn open_with_only(points: [Point]) -> BrowserTab {
+  areas = [800, 2500, 4200].flat_map(y => [1000, 3000].map(x => Area {
+    center: Point { x, y },
+    radius: 1500,
+  }))
+
+  tab = open_blank_tab()
+  tab.store(:local, "frost", json.encode(Frost { areas, points }))
+  tab.visit("/")
   tab
 }
 

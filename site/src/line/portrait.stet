@@ -11,27 +11,38 @@ import ./untangling { Search }
 pub const spacing_rounds = 20
 pub const joining_steps = 48
 
+// How many times a line that can't be untangled is spaced and joined again. That doesn't help if
+// its points are frozen, so there has to be an end to it.
+const most_retries = 5
+
 // Each step of untangling looks at one point in this many.
 const untangling_pace = 14
 
 // `first_length` is how long the line was before any move.
 pub data Tangle { tour: Tour, search: Search, crossings: List<Crossing>, first_length: Int }
 
+// The last two are dead ends: the points are all in a row, or a crossing has outlasted every retry.
 pub type Stage =
   | spacing(rounds_done: Int)
   | joining(tour: Tour, steps_done: Int)
   | untangling(Tangle)
   | finished(plot: Plot, first_length: Int)
+  | unjoinable
+  | knotted(Tangle)
 
-pub type Portrait { pub readonly stipple: Stipple, pub readonly stage: Stage }
+pub type Portrait {
+  pub readonly stipple: Stipple,
+  pub readonly stage: Stage,
+  retries_left: Int = most_retries,
+}
   // Whenever there's a line, it goes through the points as they are now.
   claim goes_through(@stage, @stipple)
 
 spec fn goes_through(stage: Stage, stipple: Stipple) -> Bool {
   match stage {
-    :spacing(_) => true
+    :spacing(_) | :unjoinable => true
     :joining(tour, _) => tour.points == stipple.points
-    :untangling(tangle) => tangle.tour.points == stipple.points
+    :untangling(tangle) | :knotted(tangle) => tangle.tour.points == stipple.points
     :finished(plot, _) => plot.tour.points == stipple.points
   }
 }
@@ -42,6 +53,8 @@ pub fn Portrait.plot(self) -> read Plot? {
   if @stage is :finished(plot, _) { plot } else { none }
 }
 
+pub fn Portrait.is_growing(self) -> Bool { @stage is :spacing(_) | :joining(_, _) | :untangling(_) }
+
 // Starts again from a new scatter, everywhere but in the frozen areas.
 pub fn Portrait.regrow(edit self, tones: Tones, gap: Gap) {
   claim @stipple.areas == old @stipple.areas
@@ -50,6 +63,7 @@ pub fn Portrait.regrow(edit self, tones: Tones, gap: Gap) {
 
   @stipple.replace_free(scatter(tones, gap))
   @stage = :spacing(0)
+  @retries_left = most_retries
 }
 
 pub fn Portrait.freeze(edit self, area: Area) {
@@ -79,11 +93,12 @@ pub fn Portrait.grow(edit self, tones: Tones) {
       @stipple.move_free(spaced_targets(@stipple.points, tones))
       :spacing(done + 1)
     }
+    :spacing(_) if @stipple.is_in_a_row() => :unjoinable
     :spacing(_) => :joining(join(@stipple), 0)
     :joining(tour, done) if done < joining_steps => :joining(tour, done + 1)
     :joining(tour, _) => :untangling(tangle_of(tour))
-    :untangling(tangle) => untangle(tangle)
-    :finished(plot, first_length) => :finished(plot, first_length)
+    :untangling(tangle) => untangle(tangle, edit @retries_left)
+    last => last
   }
 }
 
@@ -93,12 +108,13 @@ fn tangle_of(take tour: Tour) -> Tangle {
   Tangle { search: Search(tour), crossings: find_crossings(tour), first_length: tour.length, tour }
 }
 
-fn untangle(take tangle: Tangle) -> Stage {
+fn untangle(take tangle: Tangle, edit retries_left: Int) -> Stage {
   claim if result is :untangling(next) {
     next.tour.points == (old tangle).tour.points and next.tour.length <= (old tangle).tour.length
   }
 
   claim if result is :finished(plot, _) { plot.tour == (old tangle).tour }
+  claim if result is :knotted(knot) { knot.tour == (old tangle).tour }
   claim result is not :joining(_, _)
 
   if tangle.search.is_idle() {
@@ -107,6 +123,8 @@ fn untangle(take tangle: Tangle) -> Stage {
     // Strokes that are almost in line can cross in a way that no move measurably shortens. Another
     // round of spacing moves them apart.
     if not tangle.search.uncross(edit tangle.tour, tangle.crossings) {
+      if retries_left <= 0 { return :knotted(tangle) }
+      retries_left -= 1
       return :spacing(spacing_rounds - 1)
     }
   }

@@ -1,5 +1,5 @@
 import ./geometry { Point }
-import ./samples { points_at }
+import ./samples { knot, points_at }
 
 // A dark disk on a pale ground.
 fn disk(middle_column: Int) -> Tones {
@@ -52,7 +52,34 @@ test "a frozen area keeps its points while the rest follow a new picture" {
 test "a tangle that no move can undo is spaced again, and is never offered as a plot" {
   var stipple = Stipple()
   stipple.replace_free(points_at([(100, 900), (200, 900), (300, 900), (400, 900), (500, 900)]))
-  var stage = Stage.untangling(tangle_of(join(stipple)))
-  while stage is :untangling(tangle) { stage = untangle(tangle) }
-  expect stage is :spacing(_)
+  var stage = Stage.untangling(tangle_of(join(stipple))), retries_left = 1
+  while stage is :untangling(tangle) { stage = untangle(tangle, edit retries_left) }
+  expect stage is :spacing(_) and retries_left == 0
+}
+
+// Grows a portrait of just these points, which are all frozen.
+fn grown_from_frozen(points: [Point]) -> Portrait {
+  var stipple = Stipple()
+  stipple.replace_free(points)
+  for point in points { stipple.freeze(Area { center: point, radius: 80 }) }
+  var portrait = Portrait(stipple)
+  for _ in 0..400 { portrait.grow(gray) }
+  portrait
+}
+
+const gray = Tones.of((_, _) => 0.5)
+
+test "points in a row aren't joined, and one that's just out of it is enough" {
+  row = points_at([(100, 900), (300, 1000), (200, 950), (500, 1100), (400, 1050)])
+  count = each(0..=5)
+  expect grown_from_frozen(row[..count]).stage is :unjoinable
+  expect (grown_from_frozen(row[..count] + points_at([(250, 1000)])).plot() is none) == (count < 2)
+}
+
+test "a frozen knot is given up on, and a new scatter gets its retries back" {
+  var portrait = grown_from_frozen(knot)
+  expect portrait.stage is :knotted(tangle) and tangle.crossings.size == 1
+  expect not portrait.is_growing() and portrait.plot() is none
+  portrait.regrow(gray, 100)
+  expect portrait.is_growing() and portrait.retries_left == most_retries
 }

@@ -1,6 +1,6 @@
 // The scattered points, and the frozen areas that hold some of them still.
 import json { Json }
-import ./geometry { Point, squared_distance }
+import ./geometry { Point, Stroke, squared_distance }
 
 pub const smallest_radius = 80
 pub const largest_radius = 1500
@@ -47,6 +47,13 @@ pub fn Stipple.new() -> Stipple { Stipple { points: [], areas: [] } }
 
 pub fn Stipple.frozen_points(self) -> List<Point> {
   @points.filter(point => is_frozen(point, @areas))
+}
+
+// Whether one straight line has all the points, as it does if there are fewer than three. A loop
+// through them would have to come back over itself.
+pub fn Stipple.is_in_a_row(self) -> Bool {
+  [from, to, ..] = @points else return true
+  @points.all(point => Stroke { from, to }.side_of(point) == 0)
 }
 
 pub fn Stipple.freeze(edit self, area: Area) {

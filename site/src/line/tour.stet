@@ -121,7 +121,7 @@ pub fn Tour.try_move(edit self, move: Move) -> Bool {
   require move.reach() <= @size()
   claim @points == old @points
   claim if result { @length <= old @length - least_saving }
-  claim if not result { @order == old @order and @length == old @length }
+  claim if not result { self == old self }
 
   length_before = @length
   @reverse(move.first)
@@ -132,6 +132,8 @@ pub fn Tour.try_move(edit self, move: Move) -> Bool {
   @reverse(move.third)
   @reverse(move.second)
   @reverse(move.first)
+  prove @order == old @order and @length == old @length
+  prove every id in 0..@points.size { @places[id] == (old @places)[id] }
   false
 }
 

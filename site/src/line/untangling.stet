@@ -40,6 +40,7 @@ pub fn Search.shorten(edit self, edit tour: Tour, count: Int) {
 // neighbors. Returns false if no such move shortens the line.
 pub fn Search.uncross(edit self, edit tour: Tour, crossings: [Crossing]) -> Bool {
   claim tour.points == old tour.points and tour.length <= old tour.length
+  claim result or tour == old tour
 
   for crossing in crossings {
     if @carry_out(edit tour, two_way(tour, crossing.early, crossing.late)) { return true }
@@ -53,6 +54,7 @@ data Proposal { move: Move, gain: F64, cuts: [Int; 3] }
 
 fn Search.carry_out(edit self, edit tour: Tour, proposal: Proposal) -> Bool {
   claim tour.points == old tour.points and tour.length <= old tour.length
+  claim result or tour == old tour
 
   ends = proposal.cuts.flat_map(cut => [tour.order[cut], tour.order[place_after(cut, tour.size())]])
   if not tour.try_move(proposal.move) { return false }

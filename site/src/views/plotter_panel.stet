@@ -99,6 +99,8 @@ view Actions() {
       "This much would take {in_words(seconds)}."
     } else if @is_ready {
       "One closed path at true size. The pen never lifts."
+    } else if studio.picture.stage is :unjoinable {
+      "There's no line to save."
     } else {
       "Saving waits until no crossings remain."
     }

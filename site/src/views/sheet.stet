@@ -15,7 +15,7 @@ const margin = 200
 
 pub view Sheet() {
   live stage = studio.picture.stage
-  live shows_points = @stage is :spacing(_) | :joining(_, _)
+  live shows_points = @stage is :spacing(_) | :joining(_, _) | :unjoinable
 
   <div class="sheet" id="sheet">
     <Zoomable label="The sheet">
@@ -37,7 +37,7 @@ pub view Sheet() {
           d={line_of(@stage)}
           stroke-width={plotting.plotter.line_width()}
         />
-        if @stage is :untangling(tangle) {
+        if @stage is :untangling(tangle) | :knotted(tangle) {
           <path class="crossed" d={crossed_strokes(tangle.tour, tangle.crossings)}/>
         }
         if plotting.pen_seconds is some(seconds) { <Playback seconds={seconds}/> }
@@ -72,9 +72,9 @@ fn drawn_after(seconds: F64) -> List<Point> {
 
 fn line_of(stage: Stage) -> Text {
   match stage {
-    :spacing(_) => ""
+    :spacing(_) | :unjoinable => ""
     :joining(tour, done) => closed_line(loop_so_far(tour, done, joining_steps))
-    :untangling(tangle) => closed_line(tangle.tour.stops())
+    :untangling(tangle) | :knotted(tangle) => closed_line(tangle.tour.stops())
     :finished(plot, _) => closed_line(plot.tour.stops())
   }
 }
