@@ -3,6 +3,7 @@ import json
 import test_tabs { BrowserTab, becomes_true, css, open_blank_tab, open_tab }
 import ./frozen { Frost }
 import ./line/geometry { Point, Stroke }
+import ./line/samples { crossed_pairs }
 import ./line/stipple { Area }
 
 // A sketch has far fewer points than usual, so it grows much sooner.
@@ -65,15 +66,4 @@ pub fn length_of(points: [Point]) -> F64 {
   units
 }
 
-// This tries every pair of strokes, and shares nothing with the page's sweep.
-pub fn crossing_count(points: [Point]) -> Int {
-  strokes = strokes_of(points)
-  var count = 0
-  for late in 2..strokes.size {
-    for early in (if late == strokes.size - 1 { 1 } else { 0 })..late - 1 {
-      if strokes[early].meets(strokes[late]) { count += 1 }
-    }
-  }
-
-  count
-}
+pub fn crossing_count(points: [Point]) -> Int { crossed_pairs(points).size }

@@ -1,17 +1,18 @@
 // Finds where a line crosses itself, and lets only a line with no crossings become a Plot.
-import ./geometry { Stroke }
+import ./geometry { Stroke, share_a_place }
 import ./tour { Tour }
 
 // Two strokes that meet, named by the places that they leave.
 pub data Crossing { early: Int, late: Int }
 
-// Strokes that follow each other share a point, and so do the last and the first. Any other two
-// must keep apart.
+// Strokes that follow each other share a point, and so do the last and the first, but one mustn't
+// run back along the other. Any other two must keep apart.
 pub spec fn crosses(tour: Tour, early: Int, late: Int) -> Bool {
-  0 <= early
-    and early + 1 < late < tour.size()
-    and not (early == 0 and late == tour.size() - 1)
-    and tour.stroke(early).meets(tour.stroke(late))
+  if not (0 <= early < late < tour.size()) { return false }
+  (a, b) = (tour.stroke(early), tour.stroke(late))
+  if late == early + 1 { return a.is_retraced_by(b) }
+  if early == 0 and late == tour.size() - 1 { return b.is_retraced_by(a) }
+  a.meets(b)
 }
 
 pub spec fn is_untangled(tour: Tour) -> Bool {
@@ -72,7 +73,13 @@ fn crossings_to_the_right(tour: Tour, strokes: [Placed], at: Int) -> List<Crossi
 }
 
 fn clash(a: Placed, b: Placed, size: Int) -> Bool {
-  a.stroke.meets(b.stroke) and 1 < (a.place - b.place).abs() < size - 1
+  (early, late) = if a.place < b.place { (a, b) } else { (b, a) }
+  match late.place - early.place {
+    0 => false
+    1 => early.stroke.is_retraced_by(late.stroke)
+    apart if apart == size - 1 => late.stroke.is_retraced_by(early.stroke)
+    else => early.stroke.meets(late.stroke)
+  }
 }
 
 // The list has the tour's strokes and no others, in order of their left ends.
@@ -94,12 +101,39 @@ fn from_left_to_right(tour: Tour) -> List<Placed> {
 
 // A line that's ready for the plotter.
 pub type Plot { pub readonly tour: Tour }
-  claim is_untangled(@tour)
+  claim @tour.size() >= 3 and is_untangled(@tour)
 
-// Returns none while any crossing remains.
+// The pen never goes over its own ink. If two strokes of a plot share a place, it's where one of
+// them ends and the next begins.
+pub proof fn ink_is_never_crossed(
+  plot: Plot,
+  early: Int,
+  late: Int,
+  on_early: Int,
+  on_late: Int,
+  whole: Int,
+) {
+  require 0 <= early < late < plot.tour.size()
+  require share_a_place(plot.tour.stroke(early), plot.tour.stroke(late), on_early, on_late, whole)
+  claim (late == early + 1 and on_early == whole and on_late == 0)
+    or (early == 0 and late == plot.tour.size() - 1 and on_early == 0 and on_late == whole)
+
+  spec (a, b) = (plot.tour.stroke(early), plot.tour.stroke(late))
+  prove not crosses(plot.tour, early, late)
+  geometry.sharing_a_place_is_meeting(a, b, on_early, on_late, whole)
+  if a.to == b.from and (on_early < whole or on_late > 0) {
+    geometry.sharing_more_is_retracing(a, b, on_early, on_late, whole)
+  }
+
+  if b.to == a.from and (on_late < whole or on_early > 0) {
+    geometry.sharing_more_is_retracing(b, a, on_late, on_early, whole)
+  }
+}
+
+// Returns none while any crossing remains, or if there are too few points for a loop.
 pub fn Plot.new(tour: Tour) -> Plot? {
-  claim (result is none) == not is_untangled(tour)
+  claim (result is none) == (tour.size() < 3 or not is_untangled(tour))
   claim if result is some(plot) { plot.tour == tour }
 
-  if find_crossings(tour).is_empty() { Plot { tour } } else { none }
+  if tour.size() >= 3 and find_crossings(tour).is_empty() { Plot { tour } } else { none }
 }

@@ -3,6 +3,8 @@
 
 import json { Json }
 
+part lemmas/geometry
+
 pub const sheet_width = 4000
 pub const sheet_height = 5000
 
@@ -67,18 +69,31 @@ pub fn Stroke.meets(self, other: Stroke) -> Bool {
     and not other.is_wholly_beside(self)
 }
 
+// Whether the stroke that follows this one runs back along it. A stroke of no length counts too.
+pub fn Stroke.is_retraced_by(self, next: Stroke) -> Bool {
+  onward = (@to.x - @from.x) * (next.to.x - @to.x) + (@to.y - @from.y) * (next.to.y - @to.y)
+  onward <= 0 and @side_of(next.to) == 0
+}
+
 // The value that's `part` of the way from `start` to `end`, out of `whole`, and scaled up by
 // `whole`.
 spec fn between(start: Int, end: Int, part: Int, whole: Int) -> Int {
   start * (whole - part) + end * part
 }
 
-// No crossing is missed: if any fraction of the way along one stroke is the same place as any
-// fraction of the way along another, `meets` says so.
+// Going `on_a` out of `whole` of the way along one stroke, and `on_b` of the way along the other,
+// leads to the same place.
+pub spec fn share_a_place(a: Stroke, b: Stroke, on_a: Int, on_b: Int, whole: Int) -> Bool {
+  whole > 0
+    and 0 <= on_a <= whole
+    and 0 <= on_b <= whole
+    and between(a.from.x, a.to.x, on_a, whole) == between(b.from.x, b.to.x, on_b, whole)
+    and between(a.from.y, a.to.y, on_a, whole) == between(b.from.y, b.to.y, on_b, whole)
+}
+
+// No crossing is missed: if two strokes share any place, `meets` says so.
 pub proof fn sharing_a_place_is_meeting(a: Stroke, b: Stroke, on_a: Int, on_b: Int, whole: Int) {
-  require whole > 0 and 0 <= on_a <= whole and 0 <= on_b <= whole
-  require between(a.from.x, a.to.x, on_a, whole) == between(b.from.x, b.to.x, on_b, whole)
-  require between(a.from.y, a.to.y, on_a, whole) == between(b.from.y, b.to.y, on_b, whole)
+  require share_a_place(a, b, on_a, on_b, whole)
   claim a.meets(b)
 
   // The shared place is within both strokes' bounds, and on both of their lines.
@@ -90,23 +105,25 @@ pub proof fn sharing_a_place_is_meeting(a: Stroke, b: Stroke, on_a: Int, on_b: I
   reaches_the_line_of(b, a, on_b, on_a, whole)
 }
 
-proof fn stays_between(start: Int, end: Int, part: Int, whole: Int) {
-  require whole > 0 and 0 <= part <= whole
-  claim min(start, end) * whole <= between(start, end, part, whole) <= max(start, end) * whole
-}
+// Nor is any doubling back: two strokes in turn share only their joint, unless `is_retraced_by`
+// says otherwise.
+pub proof fn sharing_more_is_retracing(
+  a: Stroke,
+  next: Stroke,
+  on_a: Int,
+  on_next: Int,
+  whole: Int,
+) {
+  require a.to == next.from and share_a_place(a, next, on_a, on_next, whole)
+  require on_a < whole or on_next > 0
+  claim a.is_retraced_by(next)
 
-proof fn reaches_the_line_of(a: Stroke, b: Stroke, on_a: Int, on_b: Int, whole: Int) {
-  require whole > 0 and 0 <= on_a <= whole
-  require between(a.from.x, a.to.x, on_a, whole) == between(b.from.x, b.to.x, on_b, whole)
-  require between(a.from.y, a.to.y, on_a, whole) == between(b.from.y, b.to.y, on_b, whole)
-  claim not a.is_wholly_beside(b)
-
-  // Which side a place is on changes steadily along `a`, and it's zero at the shared place.
-  spec across = between(a.from.x, a.to.x, on_a, whole) - b.from.x * whole
-  spec down = between(a.from.y, a.to.y, on_a, whole) - b.from.y * whole
-  spec side = between(b.side_of(a.from), b.side_of(a.to), on_a, whole)
-  prove across == (b.to.x - b.from.x) * on_b and down == (b.to.y - b.from.y) * on_b
-  prove side == (b.to.x - b.from.x) * down - (b.to.y - b.from.y) * across
-  prove side == 0
-  stays_between(b.side_of(a.from), b.side_of(a.to), on_a, whole)
+  runs_back(
+    a.to.x - a.from.x,
+    a.to.y - a.from.y,
+    next.to.x - a.to.x,
+    next.to.y - a.to.y,
+    whole - on_a,
+    on_next,
+  )
 }

@@ -1,3 +1,5 @@
+import ./samples { have_a_common_place }
+
 fn stroke(x1: Across, y1: Down, x2: Across, y2: Down) -> Stroke {
   Stroke { from: Point { x: x1, y: y1 }, to: Point { x: x2, y: y2 } }
 }
@@ -30,4 +32,14 @@ test "strokes don't meet if they only come close, or are only in line" {
 test "meeting doesn't depend on the order or the direction" (a: Stroke, b: Stroke) {
   expect a.meets(b) == b.meets(a)
   expect a.meets(b) == Stroke { from: a.to, to: a.from }.meets(b)
+}
+
+test "every pair of strokes on a small grid meets just if it has a common place" {
+  grid = List.filled_by(16, i => Point { x: i % 4, y: i / 4 })
+  strokes = grid.flat_map(from => grid.map(to => Stroke { from, to }))
+  for a in strokes {
+    for b in strokes {
+      expect a.meets(b) == have_a_common_place(a.from, a.to, b.from, b.to)
+    }
+  }
 }

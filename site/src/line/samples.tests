@@ -21,3 +21,43 @@ pub fn random_points(seed: Int, count: Int, side: Across) -> List<Point> {
   for point in points { listed.push(point) }
   listed
 }
+
+// A slow model of crossing, which shares no code with the page's. It solves for the place where two
+// strokes' lines meet, and if they're parallel, looks for an end of one on the other.
+pub fn have_a_common_place(a: Point, b: Point, c: Point, d: Point) -> Bool {
+  whole = (b.x - a.x) * (d.y - c.y) - (b.y - a.y) * (d.x - c.x)
+  if whole == 0 {
+    return is_on(a, c, d) or is_on(b, c, d) or is_on(c, a, b) or is_on(d, a, b)
+  }
+
+  on_first = (c.x - a.x) * (d.y - c.y) - (c.y - a.y) * (d.x - c.x)
+  on_second = (c.x - a.x) * (b.y - a.y) - (c.y - a.y) * (b.x - a.x)
+  [on_first, on_second].all(part => min(whole, 0) <= part <= max(whole, 0))
+}
+
+fn is_on(point: Point, from: Point, to: Point) -> Bool {
+  (ax, ay, bx, by) = (from.x - point.x, from.y - point.y, to.x - point.x, to.y - point.y)
+  ax * by == ay * bx and ax * bx + ay * by <= 0
+}
+
+// Tries every pair of strokes in a loop.
+pub fn crossed_pairs(stops: [Point]) -> List<(Int, Int)> {
+  var pairs = List<(Int, Int)>()
+  for early in 0..stops.size {
+    (a, b) = (stops[early], stops[(early + 1) % stops.size])
+    for late in early + 1..stops.size {
+      (c, d) = (stops[late], stops[(late + 1) % stops.size])
+      is_crossed = if late == early + 1 {
+        is_on(a, c, d) or is_on(d, a, b)
+      } else if late - early == stops.size - 1 {
+        is_on(b, c, d) or is_on(c, a, b)
+      } else {
+        have_a_common_place(a, b, c, d)
+      }
+
+      if is_crossed { pairs.push((early, late)) }
+    }
+  }
+
+  pairs
+}

@@ -14,7 +14,10 @@ fn untangled(take tour: Tour) -> Tour {
 type Count = Int where 0 <= it <= 150
 
 test "a random tangle comes out with no crossings" (seed: u16, count: Count) {
-  expect find_crossings(untangled(tour_of(random_points(seed, count, 4000)))).is_empty()
+  left = find_crossings(untangled(tour_of(random_points(seed, count, 4000))))
+
+  // A loop through two points can only come back the way it went.
+  expect left.size == if count == 2 { 1 } else { 0 }
 }
 
 test "so does one on a small grid, where many points are in line" (seed: u16) {

@@ -1,0 +1,34 @@
+// The algebra behind the claims about strokes.
+part of geometry
+
+proof fn stays_between(start: Int, end: Int, part: Int, whole: Int) {
+  require whole > 0 and 0 <= part <= whole
+  claim min(start, end) * whole <= between(start, end, part, whole) <= max(start, end) * whole
+}
+
+proof fn reaches_the_line_of(a: Stroke, b: Stroke, on_a: Int, on_b: Int, whole: Int) {
+  require whole > 0 and 0 <= on_a <= whole
+  require between(a.from.x, a.to.x, on_a, whole) == between(b.from.x, b.to.x, on_b, whole)
+  require between(a.from.y, a.to.y, on_a, whole) == between(b.from.y, b.to.y, on_b, whole)
+  claim not a.is_wholly_beside(b)
+
+  // Which side a place is on changes steadily along `a`, and it's zero at the shared place.
+  spec across = between(a.from.x, a.to.x, on_a, whole) - b.from.x * whole
+  spec down = between(a.from.y, a.to.y, on_a, whole) - b.from.y * whole
+  spec side = between(b.side_of(a.from), b.side_of(a.to), on_a, whole)
+  prove across == (b.to.x - b.from.x) * on_b and down == (b.to.y - b.from.y) * on_b
+  prove side == (b.to.x - b.from.x) * down - (b.to.y - b.from.y) * across
+  prove side == 0
+  stays_between(b.side_of(a.from), b.side_of(a.to), on_a, whole)
+}
+
+// If going back along (x, y) gets to the same place as going on along (next_x, next_y), the two
+// point in opposite ways.
+proof fn runs_back(x: Int, y: Int, next_x: Int, next_y: Int, back: Int, on: Int) {
+  require back >= 0 and on >= 0 and back + on > 0
+  require next_x * on == -x * back and next_y * on == -y * back
+  claim x * next_y == y * next_x and x * next_x + y * next_y <= 0
+
+  prove (x * next_y - y * next_x) * on == 0
+  prove (x * next_x + y * next_y) * on == -(x * x + y * y) * back
+}
