@@ -3,7 +3,7 @@ import ./crossings { Crossing, Plot, find_crossings }
 import ./joining { join }
 import ./scatter { Gap, scatter }
 import ./spacing { spaced_targets }
-import ./stipple { Area, Stipple, held_still }
+import ./stipple { Area, Stipple, held_still, with_area }
 import ./tones { Tones }
 import ./tour { Tour }
 import ./untangling { Search }
@@ -37,6 +37,11 @@ pub type Portrait {
 }
   // Whenever there's a line, it goes through the points as they are now.
   claim goes_through(@stage, @stipple)
+  // No method moves a frozen point, and only two of them change what's frozen.
+  claim every method {
+    held_still(old @stipple.areas, old @stipple.points, @stipple.points)
+  }
+  claim every method except [freeze, thaw] { @stipple.areas == old @stipple.areas }
 
 spec fn goes_through(stage: Stage, stipple: Stipple) -> Bool {
   match stage {
@@ -57,8 +62,6 @@ pub fn Portrait.is_growing(self) -> Bool { @stage is :spacing(_) | :joining(_, _
 
 // Starts again from a new scatter, everywhere but in the frozen areas.
 pub fn Portrait.regrow(edit self, tones: Tones, gap: Gap) {
-  claim @stipple.areas == old @stipple.areas
-  claim held_still(@stipple.areas, old @stipple.points, @stipple.points)
   claim @stage is :spacing(0)
 
   @stipple.replace_free(scatter(tones, gap))
@@ -67,23 +70,21 @@ pub fn Portrait.regrow(edit self, tones: Tones, gap: Gap) {
 }
 
 pub fn Portrait.freeze(edit self, area: Area) {
-  claim @stipple.points == old @stipple.points and @stipple.areas.has(area)
-  claim every other in old @stipple.areas { @stipple.areas.has(other) }
+  claim @stipple.areas == with_area(old @stipple.areas, area)
+  claim @stipple.points == old @stipple.points and identical(@stage, old @stage)
 
   @stipple.freeze(area)
 }
 
 pub fn Portrait.thaw(edit self, area: Area) {
-  claim @stipple.points == old @stipple.points
-  claim every other in old @stipple.areas { other == area or @stipple.areas.has(other) }
+  claim @stipple.areas == (old @stipple.areas).filter(other => other != area)
+  claim @stipple.points == old @stipple.points and identical(@stage, old @stage)
 
   @stipple.thaw(area)
 }
 
 // Takes one step toward a finished line.
 pub fn Portrait.grow(edit self, tones: Tones) {
-  claim @stipple.areas == old @stipple.areas
-  claim held_still(@stipple.areas, old @stipple.points, @stipple.points)
   claim if old @stage is :untangling(before) and @stage is :untangling(after) {
     after.tour.length <= before.tour.length
   }

@@ -26,6 +26,9 @@ pub fn is_frozen(point: Point, areas: [Area]) -> Bool {
 pub type Stipple { pub readonly points: List<Point>, pub readonly areas: List<Area> }
   // No two points share a spot, or the line would have to pass through it twice.
   claim are_distinct(@points)
+  // No method moves a frozen point, and only two of them change what's frozen.
+  claim every method { held_still(old @areas, old @points, @points) }
+  claim every method except [freeze, thaw] { @areas == old @areas }
 
 pub spec fn are_distinct(points: [Point]) -> Bool {
   every late in 0..points.size {
@@ -43,6 +46,11 @@ pub spec fn held_still(areas: [Area], before: [Point], after: [Point]) -> Bool {
     }
 }
 
+// A new area goes last, and one that's there already isn't added twice.
+pub spec fn with_area(areas: [Area], area: Area) -> [Area] {
+  if areas.has(area) { areas } else { areas + [area] }
+}
+
 pub fn Stipple.new() -> Stipple { Stipple { points: [], areas: [] } }
 
 pub fn Stipple.frozen_points(self) -> List<Point> {
@@ -57,22 +65,19 @@ pub fn Stipple.is_in_a_row(self) -> Bool {
 }
 
 pub fn Stipple.freeze(edit self, area: Area) {
-  claim @points == old @points and @areas.has(area)
-  claim every other in old @areas { @areas.has(other) }
+  claim @points == old @points and @areas == with_area(old @areas, area)
 
   if not @areas.has(area) { @areas.push(area) }
 }
 
 pub fn Stipple.thaw(edit self, area: Area) {
-  claim @points == old @points and not @areas.has(area)
-  claim every other in old @areas { other == area or @areas.has(other) }
+  claim @points == old @points and @areas == (old @areas).filter(other => other != area)
 
   @areas.retain(other => other != area)
 }
 
 // Replaces all the points that aren't frozen with those of `scattered` that fall outside the areas.
 pub fn Stipple.replace_free(edit self, scattered: [Point]) {
-  claim @areas == old @areas and held_still(@areas, old @points, @points)
   claim every point in scattered { is_frozen(point, @areas) or @points.has(point) }
   claim every point in @points { is_frozen(point, @areas) or scattered.has(point) }
 
@@ -104,7 +109,6 @@ fn spot(point: Point) -> Int { point.y * (geometry.sheet_width + 1) + point.x }
 // frozen or taken.
 pub fn Stipple.move_free(edit self, targets: [Point]) {
   require targets.size == @points.size
-  claim @areas == old @areas and held_still(@areas, old @points, @points)
   claim @points.size == targets.size
 
   var taken = Set.of(@points.map(spot))
