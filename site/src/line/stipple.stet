@@ -26,13 +26,14 @@ pub fn is_frozen(point: Point, areas: [Area]) -> Bool {
 pub type Stipple { pub readonly points: List<Point>, pub readonly areas: List<Area> }
   // No two points share a spot, or the line would have to pass through it twice.
   claim are_distinct(@points)
+  claim are_distinct(@areas)
   // No method moves a frozen point, and only two of them change what's frozen.
   claim every method { held_still(old @areas, old @points, @points) }
   claim every method except [freeze, thaw] { @areas == old @areas }
 
-pub spec fn are_distinct(points: [Point]) -> Bool {
-  every late in 0..points.size {
-    every early in 0..late { points[early] != points[late] }
+pub spec fn are_distinct<T: Equal>(items: [T]) -> Bool {
+  every late in 0..items.size {
+    every early in 0..late { items[early] != items[late] }
   }
 }
 
