@@ -1,5 +1,8 @@
 import widgets/toasts
+import ./easel
+import ./line/portrait
 import ./plotting
+import ./studio
 import ./views/controls { Controls }
 import ./views/frost
 import ./views/line_panel { LinePanel }
@@ -10,6 +13,16 @@ import ./views/stage { Stage }
 
 // `save` takes a Plot, so nothing can be downloaded while a crossing remains.
 claim never uses Files.download except [plotting.save]
+
+// A portrait is made only from what was kept, by a function that's private to the easel.
+claim never uses portrait.Portrait.new except [easel.reopened]
+
+// Only these change what's frozen, and they keep it for the next visit.
+claim never uses portrait.Portrait.freeze except [studio.freeze]
+claim never uses portrait.Portrait.thaw except [studio.thaw]
+
+// Nothing is thawed but from the panel that has the buttons for it.
+claim never uses studio.thaw except [frost.Panel]
 
 view Page() {
   <main class="studio dark" on.keydown.escape={frost.stop_circling()}>

@@ -1,11 +1,11 @@
 // The plotter's settings, what they make of the finished line, playing it back and saving it.
 import storage
 import widgets/toasts
+import ./easel
 import ./line/crossings { Plot }
 import ./plotter/machine { Machine }
 import ./plotter/svg_file { svg_file }
 import ./plotter/timing { Schedule, schedule }
-import ./studio
 
 // However long the plotter would take, its playback takes this long.
 const playback_ms = 20_000.0
@@ -14,7 +14,7 @@ live kept_plotter = storage.slot("plotter", Machine {})
 pub live plotter = @kept_plotter.value
 
 // This is none until the line is finished.
-pub live timetable = studio.picture.plot().map(plot => schedule(plot.tour, @plotter))
+pub live timetable = easel.picture.plot().map(plot => schedule(plot.tour, @plotter))
 
 // How much of the drawing has been played back, from 0 to 1, or none if it isn't playing.
 var played: F64? = none

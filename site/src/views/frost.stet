@@ -1,5 +1,6 @@
 // Freezing: its buttons, the gesture that draws a circle, and the circles on the sheet.
 import icons { Icon }
+import ../easel
 import ../line/geometry { Point, rough_distance }
 import ../line/stipple { Area, largest_radius, smallest_radius }
 import ../studio
@@ -51,7 +52,7 @@ pub fn stop_circling() {
 }
 
 pub view Areas() {
-  for area in studio.picture.stipple.areas key area {
+  for area in easel.picture.stipple.areas key area {
     <circle class="frozen" cx={area.center.x} cy={area.center.y} r={area.radius}/>
   }
   if @draft is some(draft) {
@@ -60,9 +61,9 @@ pub view Areas() {
 }
 
 pub view Panel() {
-  live areas = studio.picture.stipple.areas
+  live areas = easel.picture.stipple.areas
   live circles = @areas.filter(area => not area.is_eye)
-  live frozen_count = studio.picture.stipple.frozen_points().size
+  live frozen_count = easel.picture.stipple.frozen_points().size
 
   <section class="panel" aria-labelledby="freeze-title" tabindex="-1">
     <h2 id="freeze-title">"Hold still"</h2>

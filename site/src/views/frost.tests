@@ -53,6 +53,19 @@ test "points that are frozen in the middle of spacing stop where they are" {
   expect later != points and in_eyes(tab, later) == in_eyes(tab, points)
 }
 
+test "frozen eyes keep every point through Reset, a reload and the line that grows after it" {
+  set_time_limit(120s)
+  tab = open_sketch()
+  tab.click("Glum")
+  wait(300ms)
+  tab.click("Freeze the eyes")
+  eyes = in_eyes(tab, points_in(path_of(tab, ".points")))
+  tab.click("Reset")
+  tab.reload()
+  wait_for_line(tab)
+  expect eyes.size > 100 and in_eyes(tab, line_points(tab)) == eyes
+}
+
 test "the page says when the head has turned away from its frozen eyes" {
   set_time_limit(120s)
   tab = open_sketch()

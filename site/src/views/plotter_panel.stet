@@ -1,9 +1,9 @@
 // The plotter's settings, the figures for the finished line, and the button that saves it.
 import icons { Icon }
+import ../easel
 import ../plotter/machine { Paper }
 import ../plotter/timing { in_words, meters }
 import ../plotting { adjust }
-import ../studio
 import ./slider { Slider }
 
 const unknown = "…"
@@ -57,12 +57,12 @@ view Settings() {
 
 view Figures() {
   live length =
-    studio.picture.plot().map(plot => "{meters(plot.tour, plotting.plotter).to_fixed(1)} m")
+    easel.picture.plot().map(plot => "{meters(plot.tour, plotting.plotter).to_fixed(1)} m")
   live time = plotting.timetable.map(it => in_words(it.seconds()))
 
   <dl class="figures">
     <div class="time"><dt>"Estimated drawing time"</dt><dd>{@time else unknown}</dd></div>
-    <div><dt>"Points"</dt><dd>{studio.picture.stipple.points.size.with_commas()}</dd></div>
+    <div><dt>"Points"</dt><dd>{easel.picture.stipple.points.size.with_commas()}</dd></div>
     <div><dt>"Length"</dt><dd>{@length else unknown}</dd></div>
   </dl>
 }
@@ -73,7 +73,7 @@ fn watch_or_stop() {
 }
 
 view Actions() {
-  live is_ready = studio.picture.plot() is not none
+  live is_ready = easel.picture.plot() is not none
 
   <div class="pair">
     <button disabled={not @is_ready} on.click={watch_or_stop()}>
@@ -88,7 +88,7 @@ view Actions() {
     <button
       class="primary"
       disabled={not @is_ready}
-      on.click={plotting.save(studio.picture.plot() else return)}
+      on.click={plotting.save(easel.picture.plot() else return)}
     >
       <Icon name={icons.download}/>
       "Save as SVG"
@@ -99,7 +99,7 @@ view Actions() {
       "This much would take {in_words(seconds)}."
     } else if @is_ready {
       "One closed path at true size. The pen never lifts."
-    } else if studio.picture.stage is :unjoinable {
+    } else if easel.picture.stage is :unjoinable {
       "There's no line to save."
     } else {
       "Saving waits until no crossings remain."

@@ -1,6 +1,6 @@
 // Says which stage the portrait has reached, and how that's going.
+import ../easel
 import ../line/portrait { Portrait, Stage }
-import ../studio
 
 const step_names: List<Text> = ["Scatter", "Space", "Join", "Untangle"]
 const way_out = "Thaw something, or change her pose."
@@ -37,7 +37,7 @@ fn describe(picture: Portrait) -> Text {
 }
 
 pub view Progress() {
-  live done = steps_done(studio.picture.stage)
+  live done = steps_done(easel.picture.stage)
 
   <div class="progress">
     <ol aria-label="Stages">
@@ -48,6 +48,6 @@ pub view Progress() {
       }
     </ol>
     // A screen reader is told of the end, and not of each frame on the way.
-    <p role="status" aria-busy={studio.picture.is_growing()}>{describe(studio.picture)}</p>
+    <p role="status" aria-busy={easel.picture.is_growing()}>{describe(easel.picture)}</p>
   </div>
 }

@@ -1,5 +1,6 @@
 // The sheet of paper, with the points or the line as far as it has grown.
 import extra/zoomable { Zoomable }
+import ../easel
 import ../line/crossings { Crossing }
 import ../line/geometry { Point, sheet_height, sheet_width }
 import ../line/joining { loop_so_far }
@@ -7,14 +8,13 @@ import ../line/path_data { closed_line, dots, open_line }
 import ../line/portrait { Stage, joining_steps }
 import ../line/tour { Tour }
 import ../plotting
-import ../studio
 import ./frost
 
 // The bare paper round the drawing, in the sheet's units.
 const margin = 200
 
 pub view Sheet() {
-  live stage = studio.picture.stage
+  live stage = easel.picture.stage
   live shows_points = @stage is :spacing(_) | :joining(_, _) | :unjoinable
 
   <div class="sheet" id="sheet">
@@ -53,7 +53,7 @@ fn place_of(event: PointerEvent) -> Point {
 }
 
 view Points() {
-  live points = studio.picture.stipple.points
+  live points = easel.picture.stipple.points
 
   <path class="points" d={dots(@points)}/>
 }
@@ -66,7 +66,7 @@ view Playback(seconds: F64) {
 }
 
 fn drawn_after(seconds: F64) -> List<Point> {
-  plot = studio.picture.plot() else return []
+  plot = easel.picture.plot() else return []
   (plotting.timetable else return []).drawn_after(seconds, plot.tour)
 }
 

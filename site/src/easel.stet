@@ -1,0 +1,63 @@
+// Holds the page's one portrait. Only this file can change it, and each function that does so
+// claims what becomes of the frozen points. So keep the file small, and give a new one a claim too.
+import storage
+import ./frozen { Frost }
+import ./line/portrait { Portrait }
+import ./line/scatter { Gap }
+import ./line/stipple { Area, Stipple, are_distinct, held_still, with_area }
+import ./line/tones { Tones }
+
+// This is read only as the page opens, so another tab can't change this one's portrait.
+live kept_frost = storage.slot("frost", Frost {})
+
+pub var picture = reopened(@kept_frost.value)
+
+// What was frozen at the last freeze or thaw. It catches a change that goes round the claims below.
+var last_frost = Frost.of(@picture.stipple)
+tested claim @last_frost == Frost.of(@picture.stipple)
+
+fn reopened(frost: Frost) -> Portrait {
+  claim if are_distinct(frost.areas) { frost.matches(result.stipple) }
+
+  Portrait(frost.restored())
+}
+
+spec fn keeps_frozen(before: Stipple, after: Stipple) -> Bool {
+  after.areas == before.areas and held_still(before.areas, before.points, after.points)
+}
+
+pub fn regrow(tones: Tones, gap: Gap) {
+  claim keeps_frozen(old @picture.stipple, @picture.stipple) and @picture.stage is :spacing(0)
+
+  @picture.regrow(tones, gap)
+}
+
+pub fn grow(tones: Tones) {
+  claim keeps_frozen(old @picture.stipple, @picture.stipple)
+
+  @picture.grow(tones)
+}
+
+pub fn freeze(area: Area) {
+  claim @picture.stipple.areas == with_area(old @picture.stipple.areas, area)
+  claim @picture.stipple.points == old @picture.stipple.points
+
+  @picture.freeze(area)
+}
+
+pub fn thaw(area: Area) {
+  claim @picture.stipple.areas == (old @picture.stipple.areas).filter(other => other != area)
+  claim @picture.stipple.points == old @picture.stipple.points
+
+  @picture.thaw(area)
+}
+
+// Keeps what's frozen for the next visit.
+pub fn keep_frost() { keep(Frost.of(@picture.stipple)) }
+
+fn keep(take frost: Frost) {
+  proved require frost.matches(@picture.stipple)
+
+  @last_frost = frost
+  @kept_frost.set(frost)
+}
