@@ -1,11 +1,11 @@
 // A portrait grows in stages, a small step at a time, so that the page can show each one.
-import ./crossings { Crossing, Plot, find_crossings }
+import ./crossings { Crossing, Plot, crosses, find_crossings, is_untangled }
 import ./joining { join }
 import ./scatter { Gap, scatter }
 import ./spacing { spaced_targets }
 import ./stipple { Area, Stipple, held_still, with_area }
 import ./tones { Tones }
-import ./tour { Tour }
+import ./tour { Tour, is_same_or_shorter }
 import ./untangling { Search }
 
 pub const spacing_rounds = 20
@@ -36,20 +36,40 @@ pub type Portrait {
   retries_left: Int = most_retries,
 }
   // Whenever there's a line, it goes through the points as they are now.
-  claim goes_through(@stage, @stipple)
+  claim if line_in(@stage) is some(tour) { tour.points == @stipple.points and tour.size() >= 3 }
+  // What the page says of each stage is true.
+  claim match @stage {
+    :spacing(_) | :joining(_, _) => true
+    :untangling(tangle) => tangle.is_up_to_date()
+    :finished(plot, first_length) => plot.tour.length <= first_length
+    :unjoinable => @stipple.is_in_a_row()
+    :knotted(tangle) => tangle.is_up_to_date() and not is_untangled(tangle.tour)
+  }
+  // While there's a line, at any stage, it stays just as it is or gets shorter.
+  claim every method {
+    if line_in(old @stage) is some(before) and line_in(@stage) is some(after) {
+      is_same_or_shorter(after, before)
+    }
+  }
   // No method moves a frozen point, and only two of them change what's frozen.
   claim every method {
     held_still(old @stipple.areas, old @stipple.points, @stipple.points)
   }
   claim every method except [freeze, thaw] { @stipple.areas == old @stipple.areas }
 
-spec fn goes_through(stage: Stage, stipple: Stipple) -> Bool {
+spec fn line_in(stage: Stage) -> Tour? {
   match stage {
-    :spacing(_) | :unjoinable => true
-    :joining(tour, _) => tour.points == stipple.points
-    :untangling(tangle) | :knotted(tangle) => tangle.tour.points == stipple.points
-    :finished(plot, _) => plot.tour.points == stipple.points
+    :spacing(_) | :unjoinable => none
+    :joining(tour, _) => tour
+    :untangling(tangle) | :knotted(tangle) => tangle.tour
+    :finished(plot, _) => plot.tour
   }
+}
+
+spec fn Tangle.is_up_to_date(self) -> Bool {
+  @tour.length <= @first_length
+    and @crossings.is_empty() == is_untangled(@tour)
+    and every it in @crossings { crosses(@tour, it.early, it.late) }
 }
 
 pub fn Portrait.new(take stipple: Stipple) -> Portrait { Portrait { stipple, stage: :spacing(0) } }
@@ -85,8 +105,12 @@ pub fn Portrait.thaw(edit self, area: Area) {
 
 // Takes one step toward a finished line.
 pub fn Portrait.grow(edit self, tones: Tones) {
-  claim if old @stage is :untangling(before) and @stage is :untangling(after) {
-    after.tour.length <= before.tour.length
+  claim if not (old self).is_growing() { identical(self, old self) }
+  claim if old @stage is not :spacing(_) { @stipple.points == old @stipple.points }
+
+  // A line is given up only if it crosses itself, and that uses up a retry.
+  claim if line_in(old @stage) is some(before) and line_in(@stage) is none {
+    old @stage is :untangling(_) and not is_untangled(before) and @retries_left < old @retries_left
   }
 
   @stage = match replace(edit @stage, :spacing(0)) {
@@ -104,19 +128,21 @@ pub fn Portrait.grow(edit self, tones: Tones) {
 }
 
 fn tangle_of(take tour: Tour) -> Tangle {
-  claim result.tour.points == tour.points
+  claim result.tour == tour and result.first_length == tour.length and result.is_up_to_date()
 
   Tangle { search: Search(tour), crossings: find_crossings(tour), first_length: tour.length, tour }
 }
 
 fn untangle(take tangle: Tangle, edit retries_left: Int) -> Stage {
-  claim if result is :untangling(next) {
-    next.tour.points == (old tangle).tour.points and next.tour.length <= (old tangle).tour.length
+  proved require tangle.is_up_to_date() and tangle.tour.size() >= 3
+  spec before = (old tangle).tour
+  claim match result {
+    :untangling(next) => is_same_or_shorter(next.tour, before) and next.is_up_to_date()
+    :finished(plot, first_length) => plot.tour == before and before.length <= first_length
+    :spacing(_) => not is_untangled(before) and retries_left < old retries_left
+    :knotted(knot) => not is_untangled(before) and knot.tour == before and knot.is_up_to_date()
+    :joining(_, _) | :unjoinable => false
   }
-
-  claim if result is :finished(plot, _) { plot.tour == (old tangle).tour }
-  claim if result is :knotted(knot) { knot.tour == (old tangle).tour }
-  claim result is not :joining(_, _)
 
   if tangle.search.is_idle() {
     if Plot(tangle.tour) is some(plot) { return :finished(plot, tangle.first_length) }

@@ -61,6 +61,8 @@ pub fn Stipple.frozen_points(self) -> List<Point> {
 // Whether one straight line has all the points, as it does if there are fewer than three. A loop
 // through them would have to come back over itself.
 pub fn Stipple.is_in_a_row(self) -> Bool {
+  claim if @points.size < 3 { result }
+
   [from, to, ..] = @points else return true
   @points.all(point => Stroke { from, to }.side_of(point) == 0)
 }

@@ -19,6 +19,13 @@ pub type Tour {
   // Every point is visited, and none is visited twice.
   claim leads_back(@places, @order) and leads_back(@order, @places)
   claim @length == closed_length(@points, @order)
+  claim every pub method { is_same_or_shorter(self, old self) }
+
+// The only way for a line to be different is to be shorter, by more than rounding could explain.
+pub spec fn is_same_or_shorter(after: Tour, before: Tour) -> Bool {
+  after == before
+    or (after.points == before.points and after.length <= before.length - least_saving)
+}
 
 // Each item of `there` is a position in `back`, which holds that item's own position.
 pub spec fn leads_back(there: [Int], back: [Int]) -> Bool {
@@ -119,9 +126,7 @@ pub fn Move.reach(self) -> Int { max(@first.to, max(@second.to, @third.to)) }
 // Makes the move, and keeps it only if it shortens the line.
 pub fn Tour.try_move(edit self, move: Move) -> Bool {
   require move.reach() <= @size()
-  claim @points == old @points
-  claim if result { @length <= old @length - least_saving }
-  claim if not result { self == old self }
+  claim result == (self != old self)
 
   length_before = @length
   @reverse(move.first)

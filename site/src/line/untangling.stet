@@ -3,7 +3,7 @@
 import ./crossings { Crossing }
 import ./geometry { Point, rough_distance }
 import ./neighbors { neighbors_of }
-import ./tour { Move, Span, Tour, place_after }
+import ./tour { Move, Span, Tour, is_same_or_shorter, place_after }
 
 const neighbor_count = 7
 
@@ -27,7 +27,7 @@ pub fn Search.is_idle(self) -> Bool { @waiting.is_empty() }
 
 // Tries up to `count` of the waiting points.
 pub fn Search.shorten(edit self, edit tour: Tour, count: Int) {
-  claim tour.points == old tour.points and tour.length <= old tour.length
+  claim is_same_or_shorter(tour, old tour)
 
   for _ in 0..count {
     id = @waiting.pop_front() else break
@@ -39,8 +39,8 @@ pub fn Search.shorten(edit self, edit tour: Tour, count: Int) {
 // Undoes one of the crossings, which may be between strokes too long for their ends to be
 // neighbors. Returns false if no such move shortens the line.
 pub fn Search.uncross(edit self, edit tour: Tour, crossings: [Crossing]) -> Bool {
-  claim tour.points == old tour.points and tour.length <= old tour.length
-  claim result or tour == old tour
+  claim is_same_or_shorter(tour, old tour)
+  claim result == (tour != old tour)
 
   for crossing in crossings {
     if @carry_out(edit tour, two_way(tour, crossing.early, crossing.late)) { return true }
@@ -53,8 +53,8 @@ pub fn Search.uncross(edit self, edit tour: Tour, crossings: [Crossing]) -> Bool
 data Proposal { move: Move, gain: F64, cuts: [Int; 3] }
 
 fn Search.carry_out(edit self, edit tour: Tour, proposal: Proposal) -> Bool {
-  claim tour.points == old tour.points and tour.length <= old tour.length
-  claim result or tour == old tour
+  claim is_same_or_shorter(tour, old tour)
+  claim result == (tour != old tour)
 
   ends = proposal.cuts.flat_map(cut => [tour.order[cut], tour.order[place_after(cut, tour.size())]])
   if not tour.try_move(proposal.move) { return false }
