@@ -53,6 +53,15 @@ pub fn Stroke.side_of(self, point: Point) -> Int {
   (@to.x - @from.x) * (point.y - @from.y) - (@to.y - @from.y) * (point.x - @from.x)
 }
 
+// No three of the points make a triangle.
+pub spec fn are_in_a_row(points: [Point]) -> Bool {
+  every a in points {
+    every b in points {
+      every c in points { Stroke { from: a, to: b }.side_of(c) == 0 }
+    }
+  }
+}
+
 fn Stroke.is_wholly_beside(self, other: Stroke) -> Bool {
   (start, end) = (other.side_of(@from), other.side_of(@to))
   (start > 0 and end > 0) or (start < 0 and end < 0)

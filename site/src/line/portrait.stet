@@ -1,5 +1,6 @@
 // A portrait grows in stages, a small step at a time, so that the page can show each one.
 import ./crossings { Crossing, Plot, crosses, find_crossings, is_untangled }
+import ./geometry { are_in_a_row }
 import ./joining { join }
 import ./scatter { Gap, scatter }
 import ./spacing { spaced_targets }
@@ -33,7 +34,7 @@ pub type Stage =
 pub type Portrait {
   pub readonly stipple: Stipple,
   pub readonly stage: Stage,
-  retries_left: Int = most_retries,
+  retries_left: Size = most_retries,
 }
   // Whenever there's a line, it goes through the points as they are now.
   claim if line_in(@stage) is some(tour) { tour.points == @stipple.points and tour.size() >= 3 }
@@ -42,7 +43,7 @@ pub type Portrait {
     :spacing(_) | :joining(_, _) => true
     :untangling(tangle) => tangle.is_up_to_date()
     :finished(plot, first_length) => plot.tour.length <= first_length
-    :unjoinable => @stipple.is_in_a_row()
+    :unjoinable => are_in_a_row(@stipple.points)
     :knotted(tangle) => tangle.is_up_to_date() and not is_untangled(tangle.tour)
   }
   // While there's a line, at any stage, it stays just as it is or gets shorter.
@@ -103,8 +104,27 @@ pub fn Portrait.thaw(edit self, area: Area) {
   @stipple.thaw(area)
 }
 
+// Each step of growing lowers one of these numbers, and leaves those before it alone. None is ever
+// negative, so the growing has to end.
+spec fn work_left(stage: Stage, retries_left: Int) -> (Int, Int, Int, Int) {
+  require retries_left >= 0
+  claim result.0 >= 0 and result.1 >= 0 and result.2 >= 0 and result.3 >= 0
+
+  match stage {
+    :spacing(done) => (retries_left, 3, max(spacing_rounds - done, 0), 0)
+    :joining(_, done) => (retries_left, 2, max(joining_steps - done, 0), 0)
+    :untangling(tangle) => (retries_left, 1, tangle.tour.length, tangle.search.waiting_count())
+    :finished(_, _) | :unjoinable | :knotted(_) => (retries_left, 0, 0, 0)
+  }
+}
+
 // Takes one step toward a finished line.
 pub fn Portrait.grow(edit self, tones: Tones) {
+  claim terminates
+  claim if (old self).is_growing() {
+    work_left(@stage, @retries_left) < work_left(old @stage, old @retries_left)
+  }
+
   claim if not (old self).is_growing() { identical(self, old self) }
   claim if old @stage is not :spacing(_) { @stipple.points == old @stipple.points }
 
@@ -133,7 +153,7 @@ fn tangle_of(take tour: Tour) -> Tangle {
   Tangle { search: Search(tour), crossings: find_crossings(tour), first_length: tour.length, tour }
 }
 
-fn untangle(take tangle: Tangle, edit retries_left: Int) -> Stage {
+fn untangle(take tangle: Tangle, edit retries_left: Size) -> Stage {
   proved require tangle.is_up_to_date() and tangle.tour.size() >= 3
   spec before = (old tangle).tour
   claim match result {
@@ -144,13 +164,15 @@ fn untangle(take tangle: Tangle, edit retries_left: Int) -> Stage {
     :joining(_, _) | :unjoinable => false
   }
 
+  claim work_left(result, retries_left) < work_left(:untangling(old tangle), old retries_left)
+
   if tangle.search.is_idle() {
     if Plot(tangle.tour) is some(plot) { return :finished(plot, tangle.first_length) }
 
     // Strokes that are almost in line can cross in a way that no move measurably shortens. Another
     // round of spacing moves them apart.
     if not tangle.search.uncross(edit tangle.tour, tangle.crossings) {
-      if retries_left <= 0 { return :knotted(tangle) }
+      if retries_left == 0 { return :knotted(tangle) }
       retries_left -= 1
       return :spacing(spacing_rounds - 1)
     }

@@ -1,5 +1,5 @@
 import ./geometry { Point }
-import ./samples { knot, points_at }
+import ./samples { crossed_pairs, knot, points_at, random_points }
 
 // A dark disk on a pale ground.
 fn disk(middle_column: Int) -> Tones {
@@ -52,7 +52,7 @@ test "a frozen area keeps its points while the rest follow a new picture" {
 test "a tangle that no move can undo is spaced again, and is never offered as a plot" {
   var stipple = Stipple()
   stipple.replace_free(points_at([(100, 900), (200, 900), (300, 900), (400, 900), (500, 900)]))
-  var stage = Stage.untangling(tangle_of(join(stipple))), retries_left = 1
+  var stage = Stage.untangling(tangle_of(join(stipple))), retries_left: Size = 1
   while stage is :untangling(tangle) { stage = untangle(tangle, edit retries_left) }
   expect stage is :spacing(_) and retries_left == 0
 }
@@ -82,4 +82,21 @@ test "a frozen knot is given up on, and a new scatter gets its retries back" {
   expect not portrait.is_growing() and portrait.plot() is none
   portrait.regrow(gray, 100)
   expect portrait.is_growing() and portrait.retries_left == most_retries
+}
+
+type Few = Int where 0 <= it <= 9
+
+test "a few frozen points end as a line with no crossings, or at a dead end" (
+  seed: u16,
+  count: Few,
+) {
+  set_time_limit(120s)
+  stretch = each(1, 400)
+  points = random_points(seed, count, 4).map(it => Point { x: it.x * stretch, y: it.y })
+  portrait = grown_from_frozen(points)
+  expect portrait.stipple.points == points and not portrait.is_growing()
+  if portrait.plot() is some(plot) { expect crossed_pairs(plot.tour.stops()).is_empty() }
+
+  // A knot takes strokes that are all but in line, which only the stretched grid has.
+  expect stretch == 400 or portrait.stage is not :knotted(_)
 }

@@ -1,6 +1,6 @@
 // The scattered points, and the frozen areas that hold some of them still.
 import json { Json }
-import ./geometry { Point, Stroke, squared_distance }
+import ./geometry { Point, Stroke, are_in_a_row, squared_distance }
 
 pub const smallest_radius = 80
 pub const largest_radius = 1500
@@ -62,9 +62,13 @@ pub fn Stipple.frozen_points(self) -> List<Point> {
 // through them would have to come back over itself.
 pub fn Stipple.is_in_a_row(self) -> Bool {
   claim if @points.size < 3 { result }
+  claim result == are_in_a_row(@points)
 
   [from, to, ..] = @points else return true
-  @points.all(point => Stroke { from, to }.side_of(point) == 0)
+  row = Stroke { from, to }
+  is_straight = @points.all(point => row.side_of(point) == 0)
+  proof if is_straight { geometry.one_row(row, @points) }
+  is_straight
 }
 
 pub fn Stipple.freeze(edit self, area: Area) {

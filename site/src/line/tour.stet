@@ -43,6 +43,7 @@ pub spec fn leg(points: [Point], order: [Int], place: Int) -> Int {
 // The total of the strokes that leave the places in `from..to`.
 pub spec fn legs(points: [Point], order: [Int], from: Int, to: Int) -> Int {
   decreases to - from
+  claim result >= 0
 
   if to <= from {
     0

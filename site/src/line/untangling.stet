@@ -25,11 +25,17 @@ pub fn Search.new(tour: Tour) -> Search {
 
 pub fn Search.is_idle(self) -> Bool { @waiting.is_empty() }
 
+pub spec fn Search.waiting_count(self) -> Int { @waiting.size }
+
 // Tries up to `count` of the waiting points.
 pub fn Search.shorten(edit self, edit tour: Tour, count: Int) {
   claim is_same_or_shorter(tour, old tour)
+  claim if tour == old tour { @waiting.size == max(old @waiting.size - max(count, 0), 0) }
 
-  for _ in 0..count {
+  for done in 0..count {
+    invariant is_same_or_shorter(tour, old tour)
+    invariant if tour == old tour { @waiting.size == old @waiting.size - done }
+
     id = @waiting.pop_front() else break
     @is_waiting[id] = false
     if @proposal_at(tour, id) is some(proposal) { _ = @carry_out(edit tour, proposal) }
@@ -54,6 +60,7 @@ data Proposal { move: Move, gain: F64, cuts: [Int; 3] }
 
 fn Search.carry_out(edit self, edit tour: Tour, proposal: Proposal) -> Bool {
   claim is_same_or_shorter(tour, old tour)
+  claim result or @waiting.size == old @waiting.size
   claim result == (tour != old tour)
 
   ends = proposal.cuts.flat_map(cut => [tour.order[cut], tour.order[place_after(cut, tour.size())]])

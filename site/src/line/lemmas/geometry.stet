@@ -32,3 +32,25 @@ proof fn runs_back(x: Int, y: Int, next_x: Int, next_y: Int, back: Int, on: Int)
   prove (x * next_y - y * next_x) * on == 0
   prove (x * next_x + y * next_y) * on == -(x * x + y * y) * back
 }
+
+// Points that are each in line with a stroke are in line with one another.
+pub proof fn one_row(row: Stroke, points: [Point]) {
+  require row.from != row.to and every point in points { row.side_of(point) == 0 }
+  claim are_in_a_row(points)
+
+  spec (x, y) = (row.to.x - row.from.x, row.to.y - row.from.y)
+  prove every a in points {
+    every b in points {
+      every c in points { Stroke { from: a, to: b }.side_of(c) == 0 }
+    }
+  } by {
+    are_parallel(x, y, b.x - a.x, b.y - a.y, c.x - a.x, c.y - a.y)
+  }
+}
+
+proof fn are_parallel(x: Int, y: Int, b_x: Int, b_y: Int, c_x: Int, c_y: Int) {
+  require (x != 0 or y != 0) and x * b_y == y * b_x and x * c_y == y * c_x
+  claim b_x * c_y == b_y * c_x
+
+  prove (b_x * c_y - b_y * c_x) * x == 0 and (b_x * c_y - b_y * c_x) * y == 0
+}
