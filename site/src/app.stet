@@ -11,7 +11,7 @@ import ./views/progress { Progress }
 import ./views/sheet { Sheet }
 import ./views/stage { Stage }
 
-// `save` takes a Plot, so nothing can be downloaded while a crossing remains.
+// All that can be downloaded is the finished line, as `save` claims.
 claim never uses Files.download except [plotting.save]
 
 // A portrait is made only from what was kept, by a function that's private to the easel.

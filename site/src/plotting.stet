@@ -2,9 +2,8 @@
 import storage
 import widgets/toasts
 import ./easel
-import ./line/crossings { Plot }
 import ./plotter/machine { Machine }
-import ./plotter/svg_file { svg_file }
+import ./plotter/svg_file { draws, svg_file }
 import ./plotter/timing { Schedule, schedule }
 
 // However long the plotter would take, its playback takes this long.
@@ -49,7 +48,17 @@ pub fn adjust(change: fn(edit Machine)) {
   @kept_plotter.set(changed)
 }
 
-pub fn save(plot: Plot) {
+// Does nothing until the line is finished.
+pub fn save() {
+  claim before Files.from_bytes(_, _, bytes) {
+    old easel.picture.stage is :finished(plot, _) and draws(bytes, plot.tour.stops())
+  }
+
+  claim before Files.download(file) {
+    last Files.from_bytes returned made and identical(made, file)
+  }
+
+  plot = easel.picture.plot() else return
   file = svg_file(plot, @plotter)
   Files.download(Files.from_bytes(file.name, "image/svg+xml", file.text.bytes))
   toasts.show("Saved {file.name}", kind: :success)

@@ -1,10 +1,10 @@
 // A portrait grows in stages, a small step at a time, so that the page can show each one.
 import ./crossings { Crossing, Plot, crosses, find_crossings, is_untangled }
-import ./geometry { are_in_a_row }
+import ./geometry { Point, are_in_a_row }
 import ./joining { join }
 import ./scatter { Gap, scatter }
 import ./spacing { spaced_targets }
-import ./stipple { Area, Stipple, held_still, with_area }
+import ./stipple { Area, Stipple, are_distinct, held_still, with_area }
 import ./tones { Tones }
 import ./tour { Tour, is_same_or_shorter }
 import ./untangling { Search }
@@ -77,6 +77,15 @@ pub fn Portrait.new(take stipple: Stipple) -> Portrait { Portrait { stipple, sta
 
 pub fn Portrait.plot(self) -> read Plot? {
   if @stage is :finished(plot, _) { plot } else { none }
+}
+
+// The stops of a finished line are the portrait's points, with none left out, added or repeated.
+pub proof fn visits_each_point_once(portrait: Portrait) {
+  claim if portrait.stage is :finished(plot, _) {
+    are_distinct(plot.tour.stops()) and every point: Point {
+      plot.tour.stops().has(point) == portrait.stipple.points.has(point)
+    }
+  }
 }
 
 pub fn Portrait.is_growing(self) -> Bool { @stage is :spacing(_) | :joining(_, _) | :untangling(_) }

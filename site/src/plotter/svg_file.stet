@@ -1,27 +1,37 @@
 // The file for the plotter. It takes a Plot, so a line that still has a crossing can't be saved.
 import ../line/crossings { Plot }
-import ../line/geometry { sheet_height, sheet_width }
-import ../line/path_data { closed_line }
+import ../line/geometry { Point, sheet_height, sheet_width }
+import ../line/path_data { closed_line, goes_round }
 import ./machine { Machine }
 import ./timing { in_words, meters, schedule }
 
 pub data SvgFile { name: Text, text: Text }
 
+// The last thing in the file is a `d` that goes round the stops.
+pub spec fn draws(file: [u8], stops: [Point]) -> Bool {
+  [.., name, path, end] = file.parts('"') else return false
+  name == " d=" and goes_round(path, stops) and end == "/>\n</svg>\n"
+}
+
 // The path keeps the sheet's whole numbers, and the viewBox scales them to the paper. Rounding them
 // to millimeters could have brought a crossing back.
 pub fn svg_file(plot: Plot, machine: Machine) -> SvgFile {
+  claim draws(result.text, plot.tour.stops())
+
   time = in_words(schedule(plot.tour, machine).seconds())
   paper = machine.paper
+  path = closed_line(plot.tour.stops())
   text = """
     <?xml version="1.0" encoding="UTF-8"?>
     <svg xmlns="http://www.w3.org/2000/svg" width="{paper.width}mm" height="{paper.height}mm" viewBox="{view_box(machine)}">
       <title>A Smile in One Line</title>
       <desc>{description(plot, machine, time)}</desc>
-      <path fill="none" stroke="black" stroke-width="{machine.line_width().to_fixed(2)}" stroke-linejoin="round" d="{closed_line(plot.tour.stops())}"/>
+      <path fill="none" stroke="black" stroke-width="{machine.line_width().to_fixed(2)}" stroke-linejoin="round" d="{path}"/>
     </svg>
 
     """
 
+  proof ends_in_the_path(text, path, plot.tour.stops())
   SvgFile { name: "smile-{paper.name}-{time.replace(" ", "")}.svg", text }
 }
 
@@ -37,4 +47,18 @@ fn description(plot: Plot, machine: Machine, time: Str) -> Text {
   "One closed line through {plot.tour.size().with_commas()} points, "
     + "{meters(plot.tour, machine).to_fixed(1)} m long, with no crossings. "
     + "Estimated drawing time: {time}, at {machine.speed} mm/s and {machine.acceleration} mm/s²."
+}
+
+proof fn ends_in_the_path(file: [u8], path: [u8], stops: [Point]) {
+  spec ending = "\" d=\"" + path + "\"/>\n</svg>\n"
+
+  require goes_round(path, stops) and not path.has('"') and file.ends_with(ending)
+
+  claim draws(file, stops)
+
+  spec start = file[..file.size - ending.size]
+  prove file == start + ['"'] + " d=" + ['"'] + path + ['"'] + "/>\n</svg>\n"
+  parts_join(start, '"', " d=")
+  parts_join(start + ['"'] + " d=", '"', path)
+  parts_join(start + ['"'] + " d=" + ['"'] + path, '"', "/>\n</svg>\n")
 }

@@ -85,11 +85,7 @@ view Actions() {
         "Stop the pen"
       }
     </button>
-    <button
-      class="primary"
-      disabled={not @is_ready}
-      on.click={plotting.save(easel.picture.plot() else return)}
-    >
+    <button class="primary" disabled={not @is_ready} on.click={plotting.save()}>
       <Icon name={icons.download}/>
       "Save as SVG"
     </button>
