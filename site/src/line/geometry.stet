@@ -37,6 +37,19 @@ pub fn distance(a: Point, b: Point) -> Ticks {
   (squared_distance(a, b) * ticks_per_unit * ticks_per_unit).isqrt()
 }
 
+// The same distance with each tick cut into slices, rounded down to a whole one. With enough of
+// them, this is as near as you like to the true distance.
+pub spec fn fine_distance(a: Point, b: Point, slices: Int) -> Int {
+  opaque
+
+  require slices >= 1
+  claim distance(a, b) * slices <= result < (distance(a, b) + 1) * slices by {
+    root_scales(squared_distance(a, b) * ticks_per_unit * ticks_per_unit, distance(a, b), slices)
+  }
+
+  root(squared_distance(a, b) * ticks_per_unit * ticks_per_unit * slices * slices)
+}
+
 // The distance in units, for searches and estimates, where the last digit doesn't matter.
 pub fn rough_distance(a: Point, b: Point) -> F64 { F64(squared_distance(a, b)).sqrt() }
 

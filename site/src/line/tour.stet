@@ -1,11 +1,14 @@
 // The line itself: a closed tour of some points, and the one way in which it can be changed.
-import ./geometry { Point, Stroke, distance }
+import ./geometry { Point, Stroke, distance, fine_distance }
 
 part lemmas/tour
 
 // A move replaces at most six strokes, and each is measured up to a tick short. So a move that
 // saves this many ticks shortens the real line, and not only the rounded one.
 pub const least_saving = 6
+
+// How many parts a tick is cut into, to measure more finely.
+pub type Slices = Int where it >= 1
 
 // `order` lists the points by their indexes, as the pen reaches them, and `places` says where each
 // point comes in that list. After the last, the pen goes back to the first.
@@ -18,7 +21,7 @@ pub type Tour {
   claim @order.size == @points.size and @places.size == @points.size
   // Every point is visited, and none is visited twice.
   claim leads_back(@places, @order) and leads_back(@order, @places)
-  claim @length == closed_length(@points, @order)
+  claim @length == closed_length(@points, @order, 1)
   claim every pub method { is_same_or_shorter(self, old self) }
 
 // The only way for a line to be different is to be shorter, by more than rounding could explain.
@@ -33,28 +36,34 @@ pub spec fn leads_back(there: [Int], back: [Int]) -> Bool {
 }
 
 // The length of the stroke that leaves a place in the order. The last one closes the line.
-pub spec fn leg(points: [Point], order: [Int], place: Int) -> Int {
+pub spec fn leg(points: [Point], order: [Int], place: Int, slices: Slices) -> Int {
   next = if place + 1 == order.size { 0 } else { place + 1 }
   from = points.get(order.get(place) else -1) else return 0
   to = points.get(order.get(next) else -1) else return 0
-  distance(from, to)
+  fine_distance(from, to, slices)
 }
 
 // The total of the strokes that leave the places in `from..to`.
-pub spec fn legs(points: [Point], order: [Int], from: Int, to: Int) -> Int {
+pub spec fn legs(points: [Point], order: [Int], from: Int, to: Int, slices: Slices) -> Int {
   decreases to - from
   claim result >= 0
 
   if to <= from {
     0
   } else {
-    legs(points, order, from, to - 1) + leg(points, order, to - 1)
+    legs(points, order, from, to - 1, slices) + leg(points, order, to - 1, slices)
   }
 }
 
-pub spec fn closed_length(points: [Point], order: [Int]) -> Int {
-  legs(points, order, 0, order.size)
+pub spec fn closed_length(points: [Point], order: [Int], slices: Slices) -> Int {
+  legs(points, order, 0, order.size, slices)
 }
+
+// The line's length as a finer ruler would give it.
+pub spec fn Tour.fine_length(self, slices: Slices) -> Int { closed_length(@points, @order, slices) }
+
+// How many slices of that are lost by rounding each stroke down to a tick.
+spec fn Tour.lost(self, slices: Slices) -> Int { @fine_length(slices) - @length * slices }
 
 // Returns none unless `order` names every point exactly once.
 pub fn Tour.new(take points: List<Point>, take order: List<Int>) -> Tour? {
@@ -128,6 +137,9 @@ pub fn Move.reach(self) -> Int { max(@first.to, max(@second.to, @third.to)) }
 pub fn Tour.try_move(edit self, move: Move) -> Bool {
   require move.reach() <= @size()
   claim result == (self != old self)
+  claim if result {
+    every slices: Slices { @fine_length(slices) < (old self).fine_length(slices) }
+  }
 
   length_before = @length
   @reverse(move.first)
@@ -158,13 +170,17 @@ spec fn is_reversal(after: [Int], before: [Int], span: Span) -> Bool {
 fn Tour.reverse(edit self, span: Span) {
   require span.to <= @size()
   claim @points == old @points and is_reversal(@order, old @order, span)
+  claim every slices: Slices { @lost(slices) < (old self).lost(slices) + 2 * slices }
 
   if span.from == span.to { return }
   (entry, exit) = (@stroke(span.from - 1), @stroke(span.to - 1))
   @length += distance(entry.from, exit.from) + distance(entry.to, exit.to)
   @length -= distance(entry.from, entry.to) + distance(exit.from, exit.to)
   reverse_order(edit @order, edit @places, span)
-  proof only_the_ends_change(@points, @order, old @order, span)
+  proof only_the_ends_change(@points, @order, old @order, span, 1)
+  prove every slices: Slices { @lost(slices) < (old self).lost(slices) + 2 * slices } by {
+    only_the_ends_change(@points, @order, old @order, span, slices)
+  }
 }
 
 fn reverse_order(edit order: List<Int>, edit places: List<Int>, span: Span) {

@@ -54,3 +54,40 @@ proof fn are_parallel(x: Int, y: Int, b_x: Int, b_y: Int, c_x: Int, c_y: Int) {
 
   prove (b_x * c_y - b_y * c_x) * x == 0 and (b_x * c_y - b_y * c_x) * y == 0
 }
+
+// The square root of a number of any size, rounded down.
+spec fn root(square: Int) -> Int {
+  require square >= 0
+  decreases square
+  claim result >= 0 and result * result <= square < (result + 1) * (result + 1)
+
+  if square == 0 { return 0 }
+  even = 2 * root(square / 4)
+  if (even + 1) * (even + 1) <= square { even + 1 } else { even }
+}
+
+proof fn root_scales(square: Int, whole: Int, slices: Int) {
+  require slices >= 1 and whole >= 0 and whole * whole <= square < (whole + 1) * (whole + 1)
+  claim whole * slices <= root(square * slices * slices) < (whole + 1) * slices
+
+  spec fine = root(square * slices * slices)
+  prove (whole * slices) * (whole * slices) <= square * slices * slices
+  prove square * slices * slices < ((whole + 1) * slices) * ((whole + 1) * slices)
+  squares_keep_order(whole * slices, fine + 1)
+  squares_keep_order(fine, (whole + 1) * slices)
+}
+
+proof fn squares_keep_order(a: Int, b: Int) {
+  require a >= 0 and b >= 0 and a * a < b * b
+  claim a < b
+}
+
+pub proof fn either_way(a: Point, b: Point, slices: Int) {
+  require slices >= 1
+
+  about fine_distance(a, b, slices)
+  claim fine_distance(a, b, slices) == fine_distance(b, a, slices)
+
+  unfold fine_distance(a, b, slices)
+  unfold fine_distance(b, a, slices)
+}
