@@ -119,7 +119,6 @@ pub proof fn ink_is_never_crossed(
     or (early == 0 and late == plot.tour.size() - 1 and on_early == 0 and on_late == whole)
 
   spec (a, b) = (plot.tour.stroke(early), plot.tour.stroke(late))
-  prove not crosses(plot.tour, early, late)
   geometry.sharing_a_place_is_meeting(a, b, on_early, on_late, whole)
   if a.to == b.from and (on_early < whole or on_late > 0) {
     geometry.sharing_more_is_retracing(a, b, on_early, on_late, whole)

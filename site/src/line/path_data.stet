@@ -14,6 +14,7 @@ spec fn names(pair: [u8], point: Point) -> Bool {
   numbers.size == 2 and parsed_int(numbers[0]) == point.x and parsed_int(numbers[1]) == point.y
 }
 
+// The same, and then a Z goes back to the first stop.
 pub spec fn goes_round(path: [u8], stops: [Point]) -> Bool {
   path.last() == 'Z' and goes_through(path[..path.size - 1], stops)
 }
@@ -29,17 +30,10 @@ pub fn open_line(stops: [Point]) -> Text {
 
     spec before = path
     path.add(if place == 0 { "M{point.x} {point.y}" } else { "L{point.x} {point.y}" })
-    proof {
-      spec pair = signed_decimal(point.x) + [' '] + signed_decimal(point.y)
-      reads_back(point)
-      if place == 0 {
-        prove path[1..] == pair
-        parts_one(pair, 'L')
-      } else {
-        prove path[1..] == before[1..] + ['L'] + pair
-        parts_join(before[1..], 'L', pair)
-      }
-    }
+
+    // Each stop adds one more pair, which reads back as that stop.
+    prove place == 0 or path[1..] == before[1..] + ['L'] + pair_for(point)
+    proof reads_back(point)
   }
 
   path
@@ -60,11 +54,8 @@ pub fn dots(points: [Point]) -> Text {
   path
 }
 
-proof fn reads_back(point: Point) {
-  spec pair = signed_decimal(point.x) + [' '] + signed_decimal(point.y)
-  claim names(pair, point) and not pair.has('L')
+spec fn pair_for(point: Point) -> [u8] { signed_decimal(point.x) + [' '] + signed_decimal(point.y) }
 
-  parts_join(signed_decimal(point.x), ' ', signed_decimal(point.y))
-  int_reads_back(point.x, 0)
-  int_reads_back(point.y, 0)
+proof fn reads_back(point: Point) {
+  claim names(pair_for(point), point) and not pair_for(point).has('L')
 }

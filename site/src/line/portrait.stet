@@ -38,7 +38,8 @@ pub type Portrait {
 }
   // Whenever there's a line, it goes through the points as they are now.
   claim if line_in(@stage) is some(tour) { tour.points == @stipple.points and tour.size() >= 3 }
-  // What the page says of each stage is true.
+  // A tangle lists only real crossings, and a dead end is reached only for the reason that it
+  // gives.
   claim match @stage {
     :spacing(_) | :joining(_, _) => true
     :untangling(tangle) => tangle.is_up_to_date()

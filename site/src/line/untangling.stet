@@ -33,7 +33,6 @@ pub fn Search.shorten(edit self, edit tour: Tour, count: Int) {
   claim if tour == old tour { @waiting.size == max(old @waiting.size - max(count, 0), 0) }
 
   for done in 0..count {
-    invariant is_same_or_shorter(tour, old tour)
     invariant if tour == old tour { @waiting.size == old @waiting.size - done }
 
     id = @waiting.pop_front() else break

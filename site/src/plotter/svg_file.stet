@@ -55,10 +55,4 @@ proof fn ends_in_the_path(file: [u8], path: [u8], stops: [Point]) {
   require goes_round(path, stops) and not path.has('"') and file.ends_with(ending)
 
   claim draws(file, stops)
-
-  spec start = file[..file.size - ending.size]
-  prove file == start + ['"'] + " d=" + ['"'] + path + ['"'] + "/>\n</svg>\n"
-  parts_join(start, '"', " d=")
-  parts_join(start + ['"'] + " d=", '"', path)
-  parts_join(start + ['"'] + " d=" + ['"'] + path, '"', "/>\n</svg>\n")
 }

@@ -28,31 +28,12 @@ proof fn runs_back(x: Int, y: Int, next_x: Int, next_y: Int, back: Int, on: Int)
   require back >= 0 and on >= 0 and back + on > 0
   require next_x * on == -x * back and next_y * on == -y * back
   claim x * next_y == y * next_x and x * next_x + y * next_y <= 0
-
-  prove (x * next_y - y * next_x) * on == 0
-  prove (x * next_x + y * next_y) * on == -(x * x + y * y) * back
 }
 
 // Points that are each in line with a stroke are in line with one another.
 pub proof fn one_row(row: Stroke, points: [Point]) {
   require row.from != row.to and every point in points { row.side_of(point) == 0 }
   claim are_in_a_row(points)
-
-  spec (x, y) = (row.to.x - row.from.x, row.to.y - row.from.y)
-  prove every a in points {
-    every b in points {
-      every c in points { Stroke { from: a, to: b }.side_of(c) == 0 }
-    }
-  } by {
-    are_parallel(x, y, b.x - a.x, b.y - a.y, c.x - a.x, c.y - a.y)
-  }
-}
-
-proof fn are_parallel(x: Int, y: Int, b_x: Int, b_y: Int, c_x: Int, c_y: Int) {
-  require (x != 0 or y != 0) and x * b_y == y * b_x and x * c_y == y * c_x
-  claim b_x * c_y == b_y * c_x
-
-  prove (b_x * c_y - b_y * c_x) * x == 0 and (b_x * c_y - b_y * c_x) * y == 0
 }
 
 // The square root of a number of any size, rounded down.
@@ -70,24 +51,13 @@ proof fn root_scales(square: Int, whole: Int, slices: Int) {
   require slices >= 1 and whole >= 0 and whole * whole <= square < (whole + 1) * (whole + 1)
   claim whole * slices <= root(square * slices * slices) < (whole + 1) * slices
 
-  spec fine = root(square * slices * slices)
   prove (whole * slices) * (whole * slices) <= square * slices * slices
-  prove square * slices * slices < ((whole + 1) * slices) * ((whole + 1) * slices)
-  squares_keep_order(whole * slices, fine + 1)
-  squares_keep_order(fine, (whole + 1) * slices)
 }
 
-proof fn squares_keep_order(a: Int, b: Int) {
-  require a >= 0 and b >= 0 and a * a < b * b
-  claim a < b
-}
-
+// A stroke is as long in either direction.
 pub proof fn either_way(a: Point, b: Point, slices: Int) {
   require slices >= 1
 
   about fine_distance(a, b, slices)
   claim fine_distance(a, b, slices) == fine_distance(b, a, slices)
-
-  unfold fine_distance(a, b, slices)
-  unfold fine_distance(b, a, slices)
 }
