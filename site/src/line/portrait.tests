@@ -100,3 +100,11 @@ test "a few frozen points end as a line with no crossings, or at a dead end" (
   // A knot takes strokes that are all but in line, which only the stretched grid has.
   expect stretch == 400 or portrait.stage is not :knotted(_)
 }
+
+test "the same knot comes out on a retry if its points are free" {
+  var stipple = Stipple()
+  stipple.replace_free(knot)
+  var portrait = Portrait { stipple, stage: :joining(join(stipple), 0) }
+  plot = finish(edit portrait, gray)
+  expect plot.tour.size() == knot.size and portrait.retries_left == most_retries - 1
+}
