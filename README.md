@@ -21,14 +21,17 @@ The browser keeps your choices and the frozen points for your next visit.
 
 ## The rules, and what's proved
 
-The claims are in site/src/line. They hold for every call that returns.
+The claims hold for every call that returns. Those about the page's own state also assume that its vars behave as Stet's experimental model says. No claim says what's drawn on screen, so that's only tested.
 
 | Rule | Proved | Only tested |
 |-|-|-|
-| The line visits every point exactly once, and closes on itself. | A tour has each of the portrait's current points exactly once, no two points share a spot, and its last stroke goes back to its start. | That joining finds such an order, which is also checked on every call. Writing the tour as an SVG path. |
-| An untangling move is kept only if it shortens the line. | A move that's kept makes the whole line shorter, and any other leaves it as it was. Each stroke is measured to a thousandth of a unit, on a sheet 4,000 wide, and a move has to save six thousandths. | That this margin covers the rounding, and that good moves are found and kept. |
-| Export waits until no crossings remain. | A line becomes a `Plot` if and only if none of its strokes meet, apart from those that follow each other. A touch counts as meeting, and no shared place is missed. The compiler checks that only `save` downloads a file, and that takes a `Plot`. | That untangling gets there, that strokes which are apart aren't said to meet, the count on screen, and that the file and the button follow the current line. |
-| Points inside a frozen area never move. | Scattering, spacing, joining and untangling never move, remove or add a point inside a frozen circle. Freezing and thawing move no point, and keep the other circles. | That the circles land on the eyes or under the pointer, and that they survive a reload. |
+| The line visits every point exactly once, and closes on itself. | A finished line stops at each of the portrait's current points exactly once, and nowhere else. The downloaded file ends with a path that reads back as just those stops, in order, and closes. | That joining finds such an order, which is also checked on every call. The rest of the file: its size, its words, and that it's valid SVG with nothing else to draw. |
+| An untangling move is kept only if it shortens the line. | A move that's kept makes the whole line shorter, whether it's measured to a thousandth of a unit or any number of times more finely. Any other leaves it exactly as it was. From joining to the end, each step leaves the same line or a shorter one, unless it drops a line that still crosses itself, for a retry. | That good moves are found and kept. The line after a retry is a new one, and may be longer. |
+| Export waits until no crossings remain. | A line becomes a `Plot` if and only if it has three points or more, no stroke runs back along the one before, and no other two meet. Two strokes of a plot share no place but the point where one follows the other. Only `save` downloads a file, and only of the line that's finished at that moment. | That untangling gets there, that strokes which are apart aren't said to meet, the count on screen, that the button saves, and that a change of choices drops the old line. |
+| Points inside a frozen area never move. | No method of a portrait moves, removes or adds a point inside a frozen circle, and nor does any of the page's four ways to change it. Freezing adds just the circle that's asked for, thawing removes just that one, and neither moves a point. Only the *Hold still* panel can thaw. What's kept after each of them has every circle and frozen point, and reading it back gives the same ones. | That the buttons ask for the right circles, on the eyes or under the pointer, and that the browser hands back what was kept. |
+| The growing always ends. | Left alone, a portrait reaches a finished line or a dead end, though the proof doesn't say how soon. It refuses to join points only if they're all in a row, as fewer than three always are, and gives up on a crossing only if there is one. | That real faces never reach a dead end, and that the page keeps taking steps and says why it stopped. |
+
+**Where the frozen rule's proof stops.** Only site/src/easel.stet can change the page's portrait, and the compiler checks that no other file makes one. But a function that's added to that file could replace it, and no proof would object. For that there's a `tested claim`, which checks after every event of every page test that the frozen points are those of the last freeze or thaw.
 
 The face, the light, the scatter, the evenness of the spacing and the drawing time are only tested. The time is tested against sums done by hand, and hasn't been compared with a real plotter.
 
@@ -39,7 +42,9 @@ The face, the light, the scatter, the evenness of the spacing and the drawing ti
 - Thawing grows the line again. *Reset* puts back the face and the lamp, and thaws nothing.
 - The detail sets how close the points are in black, so a darker picture has more of them and takes longer, both to grow and to plot.
 - The time assumes that the pen speeds up and brakes at a steady rate, takes a corner at its top speed times the cosine of the turn, and stops for a right angle or sharper. It leaves out the trip to the first point.
-- If a crossing is too slight for any move to save the margin, the free points get another round of spacing, and are joined again.
+- A touch counts as a crossing, and so does a stroke that runs back along the one before it.
+- A move has to save six thousandths of a unit, on a sheet 4,000 wide, which is more than rounding could explain. If a crossing is too slight for that, the free points get another round of spacing, and are joined again. After five such retries the page gives up, leaves the crossing in red, and suggests thawing.
+- Frozen circles can leave fewer than three points, or only a straight row. No loop can go through those without running back over itself, so the page says so, and has nothing to play or save.
 - Each tab has its own portrait, and the next visit starts from the latest changes. The plotter's settings are shared.
 
 ## The code
@@ -49,7 +54,8 @@ The face, the light, the scatter, the evenness of the spacing and the drawing ti
 | face/ | Sculpts the bust, and lights it into a grid of tones. |
 | line/ | The rules are in tour, crossings, stipple and geometry. Scatter, spacing, joining and untangling only make proposals to those. Portrait runs the stages. |
 | plotter/ | The drawing time and the saved file. |
-| studio.stet, plotting.stet | The page's state. |
+| easel.stet, frozen.stet | The page's one portrait, and the form in which its frozen points are kept. |
+| studio.stet, plotting.stet | The rest of the page's state. |
 | views/ | What's on screen. |
 
 The page uses Stet's look, tabs, toasts, icons and extra/zoomable. It leaves out extra/undo, since stepping back over a freeze would move frozen points, and widgets/shortcuts and tooltips, since its only key is Escape and its own buttons all have words on them.
