@@ -45,7 +45,7 @@ The face, the light, the scatter, the evenness of the spacing and the drawing ti
 - A touch counts as a crossing, and so does a stroke that runs back along the one before it.
 - A move has to save six thousandths of a unit, on a sheet 4,000 wide, which is more than rounding could explain. If a crossing is too slight for that, the free points get another round of spacing, and are joined again. After five such retries the page gives up, leaves the crossing in red, and suggests thawing.
 - Frozen circles can leave fewer than three points, or only a straight row. No loop can go through those without running back over itself, so the page says so, and has nothing to play or save.
-- Each tab has its own portrait, and the next visit starts from the latest changes. The plotter's settings are shared.
+- Each tab has its own portrait, which a reload brings back. A new visit starts from the portrait that was changed last, so the others go when their tabs are closed. The plotter's settings are shared.
 
 ## The code
 
@@ -55,6 +55,7 @@ The face, the light, the scatter, the evenness of the spacing and the drawing ti
 | line/ | The rules are in tour, crossings, stipple and geometry. Scatter, spacing, joining and untangling only make proposals to those. Portrait runs the stages. |
 | plotter/ | The drawing time and the saved file. |
 | easel.stet, frozen.stet | The page's one portrait, and the form in which its frozen points are kept. |
+| memory.stet | What the browser keeps for a reload and for the next visit. |
 | studio.stet, plotting.stet | The rest of the page's state. |
 | views/ | What's on screen. |
 

@@ -1,6 +1,7 @@
 import widgets/toasts
 import ./easel
 import ./line/portrait
+import ./memory
 import ./plotting
 import ./studio
 import ./views/controls { Controls }
@@ -20,6 +21,9 @@ claim never uses portrait.Portrait.new except [easel.reopened]
 // Only these change what's frozen, and they keep it for the next visit.
 claim never uses portrait.Portrait.freeze except [studio.freeze]
 claim never uses portrait.Portrait.thaw except [studio.thaw]
+
+// All that's kept is the portrait as it stands, as `keep` claims.
+claim never uses memory.keep except [studio.keep]
 
 // Nothing is thawed but from the panel that has the buttons for it.
 claim never uses studio.thaw except [frost.Panel]

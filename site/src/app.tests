@@ -1,4 +1,4 @@
-import test_tabs { css, open_tab, role }
+import test_tabs { css, open_blank_tab, open_tab, role }
 import ./visits {
   in_order, line_points, open_sketch, path_of, points_in, status, wait_for_line, wait_until,
 }
@@ -55,9 +55,9 @@ test "Reset puts back the face and the lamp, and leaves the detail and what's fr
 
 test "saved choices that are out of range give the first face" {
   set_time_limit(120s)
-  tab = open_tab("/")
+  tab = open_blank_tab()
   tab.store(:local, "choices", `{"face":{"mouth":{"smile":900}}}`)
-  tab.reload()
+  tab.visit("/")
   expect tab.value("Curve") == "60"
 }
 

@@ -1,16 +1,13 @@
 // Holds the page's one portrait. Only this file can change it, and each function that does so
 // claims what becomes of the frozen points. So keep the file small, and give a new one a claim too.
-import storage
 import ./frozen { Frost }
 import ./line/portrait { Portrait }
 import ./line/scatter { Gap }
 import ./line/stipple { Area, Stipple, are_distinct, held_still, with_area }
 import ./line/tones { Tones }
+import ./memory
 
-// This is read only as the page opens, so another tab can't change this one's portrait.
-live kept_frost = storage.slot("frost", Frost {})
-
-pub var picture = reopened(@kept_frost.value)
+pub var picture = reopened(memory.kept.frost)
 
 // What was frozen at the last freeze or thaw. It catches a change that goes round the claims below.
 var last_frost = Frost.of(@picture.stipple)
@@ -43,6 +40,7 @@ pub fn freeze(area: Area) {
   claim @picture.stipple.points == old @picture.stipple.points
 
   @picture.freeze(area)
+  @last_frost = Frost.of(@picture.stipple)
 }
 
 pub fn thaw(area: Area) {
@@ -50,14 +48,5 @@ pub fn thaw(area: Area) {
   claim @picture.stipple.points == old @picture.stipple.points
 
   @picture.thaw(area)
-}
-
-// Keeps what's frozen for the next visit.
-pub fn keep_frost() { keep(Frost.of(@picture.stipple)) }
-
-fn keep(take frost: Frost) {
-  proved require frost.matches(@picture.stipple)
-
-  @last_frost = frost
-  @kept_frost.set(frost)
+  @last_frost = Frost.of(@picture.stipple)
 }

@@ -1,18 +1,16 @@
 // What's been chosen, and the tasks that grow the portrait from it.
-import storage
 import ./choices { Choices }
 import ./easel
 import ./face/lighting { light }
 import ./face/sculpture { eye_areas, sculpt }
+import ./frozen { Frost }
 import ./line/stipple { Area }
+import ./memory { Work }
 
 // While a slider is still moving, the sheet shows only the scatter, which is quick to make.
 const settling_time = 200ms
 
-// This is read only as the page opens, so another tab can't change this one's portrait.
-live kept_choices = storage.slot("choices", Choices {})
-
-pub var choices = @kept_choices.value
+pub var choices = memory.kept.choices
 var scatter_count = 0
 
 // The face has a live value of its own, so that moving the lamp doesn't sculpt it again.
@@ -31,16 +29,16 @@ pub fn choose(change: fn(edit Choices)) {
   change(edit changed)
   if changed == @choices { return }
   @choices = changed
-  @kept_choices.set(changed)
+  keep()
   regrow()
 }
 
 pub fn freeze(areas: [Area]) {
   claim before easel.freeze(area) { areas.has(area) }
-  claim after easel.freeze returned _ { easel.keep called }
+  claim after easel.freeze returned _ { memory.keep called }
 
   for area in areas { easel.freeze(area) }
-  easel.keep_frost()
+  keep()
 }
 
 pub fn freeze_eyes() { freeze(eye_areas(@face.pose)) }
@@ -48,11 +46,19 @@ pub fn freeze_eyes() { freeze(eye_areas(@face.pose)) }
 // What was frozen may be a picture of earlier choices, so it's scattered again.
 pub fn thaw(take areas: List<Area>) {
   claim before easel.thaw(area) { areas.has(area) }
-  claim after easel.thaw returned _ { easel.keep called }
+  claim after easel.thaw returned _ { memory.keep called }
 
   for area in areas { easel.thaw(area) }
-  easel.keep_frost()
+  keep()
   regrow()
+}
+
+fn keep() {
+  claim before memory.keep(work) {
+    work.choices == old @choices and work.frost.matches(old easel.picture.stipple)
+  }
+
+  memory.keep(Work { choices: @choices, frost: Frost.of(easel.picture.stipple) })
 }
 
 fn regrow() {
