@@ -139,3 +139,12 @@ test "a circle that's interrupted freezes nothing" {
 
   expect tab.count(css(".draft, .frozen")) == 0
 }
+
+test "a circle can be frozen without a mouse" {
+  set_time_limit(120s)
+  tab = open_sketch()
+  tab.press_in("Freeze a circle", "enter")
+  tab.press("down")
+  tab.press("enter")
+  expect tab.count(css(".frozen")) == 1
+}
