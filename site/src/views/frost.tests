@@ -1,3 +1,4 @@
+import random
 import test_tabs { BrowserTab, css, role, wait }
 import ../visits { in_order, line_points, open_sketch, path_of, points_in, wait_for_line }
 
@@ -147,4 +148,34 @@ test "a circle can be frozen without a mouse" {
   tab.press("down")
   tab.press("enter")
   expect tab.count(css(".frozen")) == 1
+}
+
+// Presses one key or the other, as someone who watches the circle would, until it's near enough.
+fn steer(tab: BrowserTab, name: Str, wanted: Int, less: Str, more: Str) {
+  for _ in 0..200 {
+    short_by = wanted - number(tab, ".draft", name)
+    if short_by.abs() < 25 { return }
+    tab.press(if short_by > 0 { more } else { less })
+  }
+
+  panic("the keys never got there")
+}
+
+test "the keys can freeze any circle that a pointer can, to about a millimeter" {
+  set_time_limit(120s)
+  var rng = random.new(each(0..3))
+  tab = open_sketch()
+  drawn = (rng.below(4001), rng.below(5001), 80 + rng.below(1421))
+  for (x, y, radius) in [drawn, (0, 5000, 80), (4000, 0, 1500)] {
+    tab.press_in("Freeze a circle", "enter")
+    tab.press("up")
+    expect tab.count(css(".draft")) == 1
+    steer(tab, "cx", x, "left", "right")
+    steer(tab, "cy", y, "up", "down")
+    steer(tab, "r", radius, "-", "+")
+    [cx, cy, r] = ["cx", "cy", "r"].map(name => number(tab, ".draft", name)) else panic("not three")
+    tab.press("enter")
+    expect has_circle(tab, cx, cy, r) and tab.count(css(".draft")) == 0
+    tab.press_in("Thaw everything", "enter")
+  }
 }
