@@ -13,7 +13,7 @@ It's a web page of HTML and SVG, written in Stet. Stet's pages are experimental,
 
 - **Pose her.** Pick a smile, or use the sliders. Drag the clay head to turn it, and drag the lamp.
 - **Watch the line grow.** After each change the page scatters points by darkness, spaces them evenly, joins them into a loop and untangles it. Strokes that still cross are red.
-- **Freeze the eyes,** or any circle that you draw on the sheet, and try other smiles.
+- **Freeze the eyes,** or any circle that you draw on the sheet, and try other smiles. The arrow keys, + and −, and Enter can place a circle too.
 - **Set up the plotter,** and read off the drawing time. *Watch the pen* plays the drawing back in 20 seconds.
 - **Save as SVG.** The file has one closed path at the paper's true size. The estimated time is in its name and its description.
 
@@ -59,4 +59,4 @@ The face, the light, the scatter, the evenness of the spacing and the drawing ti
 | studio.stet, plotting.stet | The rest of the page's state. |
 | views/ | What's on screen. |
 
-The page uses Stet's look, tabs, toasts, icons and extra/zoomable. It leaves out extra/undo, since stepping back over a freeze would move frozen points, and widgets/shortcuts and tooltips, since its only key is Escape and its own buttons all have words on them.
+The page uses Stet's look, tabs, toasts, shortcuts, icons and extra/zoomable. It leaves out extra/undo, since stepping back over a freeze would move frozen points, and tooltips, since its own buttons all have words on them.

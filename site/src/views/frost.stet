@@ -1,5 +1,6 @@
-// Freezing: its buttons, the gesture that draws a circle, and the circles on the sheet.
+// Freezing: its buttons, the gesture and the keys that draw a circle, and the circles on the sheet.
 import icons { Icon }
+import widgets/shortcuts { Command }
 import ../easel
 import ../line/geometry { Point, rough_distance }
 import ../line/stipple { Area, largest_radius, smallest_radius }
@@ -8,11 +9,32 @@ import ../studio
 // A plain click freezes a circle of this size.
 const click_radius = 300
 
-// `pointer` is the id of the one that's drawing it, so that a second finger can't interfere.
-data Draft { area: Area, pointer: Int, is_stretched: Bool = false }
+// The keys start from a circle in the middle of the sheet, and change it by this much at a time.
+const first_key_area = Area { center: Point { x: 2000, y: 2500 }, radius: click_radius }
+const key_step = 25
+
+// `pointer` is the id of the one that's drawing it, so that a second finger can't interfere. It's
+// none while the keys are.
+data Draft { area: Area, pointer: Int? = none, is_stretched: Bool = false }
+
+type Steering = move(right: Int, down: Int) | widen(Int) | freeze
+
+const steering_keys: List<Command<Steering>> = [
+  Command { id: :move(-key_step, 0), label: "Left", keys: "left" },
+  Command { id: :move(key_step, 0), label: "Right", keys: "right" },
+  Command { id: :move(0, -key_step), label: "Up", keys: "up" },
+  Command { id: :move(0, key_step), label: "Down", keys: "down" },
+  Command { id: :widen(key_step), label: "Larger", keys: "plus" },
+  Command { id: :widen(key_step), label: "Larger", keys: "shift+plus" },
+  Command { id: :widen(-key_step), label: "Smaller", keys: "-" },
+  Command { id: :freeze, label: "Freeze", keys: "enter" },
+]
 
 pub var is_circling = false
 var draft: Draft? = none
+var listener = shortcuts.Listener()
+
+live is_dragging = @draft is some(draft) and draft.pointer is not none
 
 fn start_circling() {
   @is_circling = true
@@ -24,7 +46,7 @@ pub fn begin_circle(event: PointerEvent, place: Point) {
 
   // Otherwise the drag would pan the sheet too.
   event.stop_propagation()
-  if @draft is none {
+  if not @is_dragging {
     @draft = Draft { area: Area { center: place, radius: click_radius }, pointer: event.id }
   }
 }
@@ -44,6 +66,23 @@ pub fn finish_circle(event: PointerEvent) {
     studio.freeze([draft.area])
     stop_circling()
   }
+}
+
+fn steer_circle(event: KeyEvent) {
+  if not @is_circling or @is_dragging { return }
+  var area = @draft?.area else first_key_area
+  match @listener.press(event, steering_keys) else return {
+    :move(right, down) =>
+      area.center = Point.nearest(F64(area.center.x + right), F64(area.center.y + down))
+    :widen(more) => area.radius = (area.radius + more).clamp(smallest_radius, largest_radius)
+    :freeze => {
+      // Until there's a circle to see, Enter only lets go of the button.
+      if @draft is not none { studio.freeze([area]) }
+      return stop_circling()
+    }
+  }
+
+  @draft = Draft { area }
 }
 
 pub fn stop_circling() {
@@ -85,6 +124,7 @@ pub view Panel() {
         class.icy={@is_circling}
         aria-pressed={@is_circling}
         on.click={if @is_circling { stop_circling() } else { start_circling() }}
+        on.keydown={steer_circle(event)}
       >
         <Icon name={icons.circle_dashed}/>
         "Freeze a circle"
@@ -100,7 +140,9 @@ pub view Panel() {
     }
     <p class="hint frost-note" role="status">
       if @is_circling {
-        "Click the sheet, or drag out from the middle of what you want to keep. Escape cancels."
+        "Click the sheet, or drag out from the middle of what you want to keep. "
+        "Or place a circle with the arrow keys, size it with + and −, and press Enter. "
+        "Escape cancels."
       } else if @areas.is_empty() {
         "Frozen points stay put while you try other smiles."
       } else {

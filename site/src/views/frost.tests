@@ -161,21 +161,43 @@ fn steer(tab: BrowserTab, name: Str, wanted: Int, less: Str, more: Str) {
   panic("the keys never got there")
 }
 
+fn any_circle(seed: Int) -> (Int, Int, Int) {
+  var rng = random.new(seed)
+  (rng.below(4001), rng.below(5001), 80 + rng.below(1421))
+}
+
 test "the keys can freeze any circle that a pointer can, to about a millimeter" {
   set_time_limit(120s)
-  var rng = random.new(each(0..3))
+  (x, y, radius) = each(any_circle(0), any_circle(1), any_circle(2), (0, 5000, 80), (4000, 0, 1500))
   tab = open_sketch()
-  drawn = (rng.below(4001), rng.below(5001), 80 + rng.below(1421))
-  for (x, y, radius) in [drawn, (0, 5000, 80), (4000, 0, 1500)] {
-    tab.press_in("Freeze a circle", "enter")
-    tab.press("up")
-    expect tab.count(css(".draft")) == 1
-    steer(tab, "cx", x, "left", "right")
-    steer(tab, "cy", y, "up", "down")
-    steer(tab, "r", radius, "-", "+")
-    [cx, cy, r] = ["cx", "cy", "r"].map(name => number(tab, ".draft", name)) else panic("not three")
-    tab.press("enter")
-    expect has_circle(tab, cx, cy, r) and tab.count(css(".draft")) == 0
-    tab.press_in("Thaw everything", "enter")
-  }
+  tab.press_in("Freeze a circle", "enter")
+  tab.press("up")
+  steer(tab, "cx", x, "left", "right")
+  steer(tab, "cy", y, "up", "down")
+  steer(tab, "r", radius, "-", "+")
+  shown = ["cx", "cy", "r"].map(name => number(tab, ".draft", name))
+  tab.press("enter")
+  expect has_circle(tab, shown[0], shown[1], shown[2]) and tab.count(css(".draft")) == 0
+}
+
+test "a circle that the keys began can be canceled, or drawn by the pointer instead" {
+  set_time_limit(120s)
+  tab = open_sketch()
+  tab.press_in("Freeze a circle", "down")
+  tab.press("enter")
+  tab.press("enter")
+  expect tab.count(css(".draft, .frozen, .circling")) == 0
+
+  tab.press("enter")
+  tab.press("down")
+  tab.press("escape")
+  expect tab.count(css(".draft, .frozen, .circling")) == 0
+
+  tab.press("enter")
+  tab.press("down")
+  tab.point_at(sheet, 1000.0, 2000.0)
+  tab.pointer_down()
+  tab.press("left")
+  tab.pointer_up()
+  expect has_circle(tab, 1000, 2000, 300)
 }
