@@ -201,3 +201,18 @@ test "a circle that the keys began can be canceled, or drawn by the pointer inst
   tab.pointer_up()
   expect has_circle(tab, 1000, 2000, 300)
 }
+
+fn drag_circle(tab: BrowserTab, from: (F64, F64), to: (F64, F64)) {
+  tab.click("Freeze a circle")
+  tab.point_at(sheet, from.0, from.1)
+  tab.pointer_down()
+  tab.point_at(sheet, to.0, to.1)
+  tab.pointer_up()
+}
+
+test "a circle on her collar grows as it's dragged down past the bottom of the drawing" {
+  set_time_limit(120s)
+  tab = open_sketch()
+  drag_circle(tab, (2000.0, 4700.0), (2000.0, 5500.0))
+  expect number(tab, ".frozen", "r") is 798..=802
+}
