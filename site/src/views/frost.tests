@@ -8,9 +8,14 @@ fn number(tab: BrowserTab, selector: Str, name: Str) -> Int {
   (tab.attribute(css(selector), name) else "").to_int() else panic("that isn't a number")
 }
 
+// A circle's center and radius.
+fn measure(tab: BrowserTab, circle: Str) -> (Int, Int, Int) {
+  (number(tab, circle, "cx"), number(tab, circle, "cy"), number(tab, circle, "r"))
+}
+
 // The points that are inside a circle as it's drawn on the sheet.
 fn inside(tab: BrowserTab, circle: Str, points: [Point]) -> List<Point> {
-  (x, y, radius) = (number(tab, circle, "cx"), number(tab, circle, "cy"), number(tab, circle, "r"))
+  (x, y, radius) = measure(tab, circle)
   in_order(points.filter(it => (it.x - x).pow(2) + (it.y - y).pow(2) <= radius * radius))
 }
 
@@ -175,9 +180,9 @@ test "the keys can freeze any circle that a pointer can, to about a millimeter" 
   steer(tab, "cx", x, "left", "right")
   steer(tab, "cy", y, "up", "down")
   steer(tab, "r", radius, "-", "+")
-  shown = ["cx", "cy", "r"].map(name => number(tab, ".draft", name))
+  (cx, cy, r) = measure(tab, ".draft")
   tab.press("enter")
-  expect has_circle(tab, shown[0], shown[1], shown[2]) and tab.count(css(".draft")) == 0
+  expect has_circle(tab, cx, cy, r) and tab.count(css(".draft")) == 0
 }
 
 test "a circle that the keys began can be canceled, or drawn by the pointer instead" {
@@ -215,4 +220,29 @@ test "a circle on her collar grows as it's dragged down past the bottom of the d
   tab = open_sketch()
   drag_circle(tab, (2000.0, 4700.0), (2000.0, 5500.0))
   expect number(tab, ".frozen", "r") is 798..=802
+}
+
+test "a circle reaches the pointer, whichever way it's dragged from any edge or the margin" {
+  set_time_limit(120s)
+  tab = open_sketch()
+  var rng = random.new(1)
+  for (x, y) in [
+    (60.0, 2500.0), (3940.0, 2500.0), (2000.0, 60.0), (2000.0, 4900.0), (-150.0, 900.0),
+  ] {
+    for (right, down) in [(1.0, 0.0), (-1.0, 0.0), (0.0, 1.0), (0.0, -1.0)] {
+      // The sheet is near the top of the window, which the pointer can't leave.
+      length = if y < 100.0 { 240.0 } else { 250.0 + 400.0 * rng.float() }
+      end = (x + right * length, y + down * length)
+      drag_circle(tab, (x, y), end)
+      (cx, cy, r) = measure(tab, ".frozen:last-of-type")
+      expect F64(r).is_near((end.0 - F64(cx)).hypot(end.1 - F64(cy)), 2.0)
+    }
+  }
+}
+
+test "a click in the margin freezes a small circle on the edge, even if the hand shakes" {
+  set_time_limit(120s)
+  tab = open_sketch()
+  drag_circle(tab, (-150.0, 4000.0), (-170.0, 4010.0))
+  expect has_circle(tab, 0, 4000, 300)
 }
