@@ -2,7 +2,7 @@
 import icons { Icon }
 import widgets/shortcuts { Command }
 import ../easel
-import ../line/geometry { Point, rough_distance }
+import ../line/geometry { Point }
 import ../line/stipple { Area, largest_radius, smallest_radius }
 import ../studio
 
@@ -13,9 +13,14 @@ const click_radius = 300
 const first_key_area = Area { center: Point { x: 2000, y: 2500 }, radius: click_radius }
 const key_step = 25
 
-// `pointer` is the id of the one that's drawing it, so that a second finger can't interfere. It's
-// none while the keys are.
-data Draft { area: Area, pointer: Int? = none, is_stretched: Bool = false }
+// Where the pointer is, in the sheet's units. Unlike a Point, it may be off the sheet's edge.
+pub data Place { x: F64, y: F64 }
+
+// `pointer` is the id of the one that's drawing, so that a second finger can't interfere.
+data Drag { pointer: Int, start: Place, is_stretched: Bool = false }
+
+// A circle that the keys are placing has no drag.
+data Draft { area: Area, drag: Drag? = none }
 
 type Steering = move(right: Int, down: Int) | widen(Int) | freeze
 
@@ -34,35 +39,39 @@ pub var is_circling = false
 var draft: Draft? = none
 var listener = shortcuts.Listener()
 
-live is_dragging = @draft is some(draft) and draft.pointer is not none
+live is_dragging = @draft is some(draft) and draft.drag is not none
 
 fn start_circling() {
   @is_circling = true
   Window.scroll_into_view("sheet")
 }
 
-pub fn begin_circle(event: PointerEvent, place: Point) {
+pub fn begin_circle(event: PointerEvent, place: Place) {
   if not @is_circling or event.button != 0 { return }
 
   // Otherwise the drag would pan the sheet too.
   event.stop_propagation()
   if not @is_dragging {
-    @draft = Draft { area: Area { center: place, radius: click_radius }, pointer: event.id }
+    @draft = Draft {
+      area: Area { center: Point.nearest(place.x, place.y), radius: click_radius },
+      drag: Drag { pointer: event.id, start: place },
+    }
   }
 }
 
-pub fn stretch_circle(event: PointerEvent, place: Point) {
-  if edit @draft is some(draft) and draft.pointer == event.id {
-    reach = rough_distance(draft.area.center, place)
-    if reach >= F64(smallest_radius) { draft.is_stretched = true }
-    if draft.is_stretched {
+pub fn stretch_circle(event: PointerEvent, place: Place) {
+  if edit @draft is some(draft) and edit draft.drag is some(drag) and drag.pointer == event.id {
+    moved = (place.x - drag.start.x).hypot(place.y - drag.start.y)
+    if moved >= F64(smallest_radius) { drag.is_stretched = true }
+    if drag.is_stretched {
+      reach = (place.x - F64(draft.area.center.x)).hypot(place.y - F64(draft.area.center.y))
       draft.area.radius = reach.round().to_int_clamped(smallest_radius, largest_radius)
     }
   }
 }
 
 pub fn finish_circle(event: PointerEvent) {
-  if @draft is some(draft) and draft.pointer == event.id {
+  if @draft is some(draft) and draft.drag?.pointer == event.id {
     studio.freeze([draft.area])
     stop_circling()
   }

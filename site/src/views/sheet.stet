@@ -8,7 +8,7 @@ import ../line/path_data { closed_line, dots, open_line }
 import ../line/portrait { Stage, joining_steps }
 import ../line/tour { Tour }
 import ../plotting
-import ./frost
+import ./frost { Place }
 
 // The bare paper round the drawing, in the sheet's units.
 const margin = 200
@@ -46,10 +46,10 @@ pub view Sheet() {
   </div>
 }
 
-// The place on the sheet that's under the pointer, however far the sheet is zoomed.
-fn place_of(event: PointerEvent) -> Point {
+// The place that's under the pointer, however far the sheet is zoomed.
+fn place_of(event: PointerEvent) -> Place {
   scale = F64(sheet_width + 2 * margin) / event.width
-  Point.nearest(event.x * scale - F64(margin), event.y * scale - F64(margin))
+  Place { x: event.x * scale - F64(margin), y: event.y * scale - F64(margin) }
 }
 
 view Points() {
