@@ -8,6 +8,11 @@ import ./frozen { Frost }
 // Frozen points belong with the face that they were frozen on, so neither is ever kept alone.
 pub data Work is Json { choices: Choices, frost: Frost }
 
+// With `frozen.survives_a_reload`, this says that writing a tab's work down loses no frozen point.
+pub proof fn reads_back(work: Work) {
+  claim if json.try_decode<Work>(json.encode(work)) returns decoded { decoded == work }
+}
+
 live own = storage.slot("work", Work { choices: Choices {}, frost: Frost {} }, area: :session)
 
 // These are two slots so that moving a slider doesn't make other tabs read every point again.
