@@ -30,6 +30,17 @@ test "a new visit doesn't put one tab's frozen eyes on another tab's head" {
   expect visit.value("Turn") == "30" and visit.count(css(".frozen")) == 0
 }
 
+test "a tab that has changed nothing comes back as it was, whatever another has done" {
+  set_time_limit(120s)
+  tab = open_sketch()
+  tab.click("Freeze the eyes")
+  untouched = open_tab("/")
+  tab.click("Thaw the eyes")
+  tab.click("Glum")
+  untouched.reload()
+  expect untouched.count(css(".frozen")) == 2 and untouched.value("Curve") == "60"
+}
+
 // What a tab shows before its points are spaced. They depend on every choice and frozen point.
 data Sight { pressed: List<Text>, circle_count: Int, points: List<Point> }
 
