@@ -28,7 +28,7 @@ The claims hold for every call that returns. Those about the page's own state al
 | The line visits every point exactly once, and closes on itself. | A finished line stops at each of the portrait's current points exactly once, and nowhere else. The downloaded file ends with a path that reads back as just those stops, in order, and closes. | That joining finds such an order, which is also checked on every call. The rest of the file: its size, its words, and that it's valid SVG with nothing else to draw. |
 | An untangling move is kept only if it shortens the line. | A move that's kept makes the whole line shorter, whether it's measured to a thousandth of a unit or any number of times more finely. Any other leaves it exactly as it was. From joining to the end, each step leaves the same line or a shorter one, unless it drops a line that still crosses itself, for a retry. | That good moves are found and kept. The line after a retry is a new one, and may be longer. |
 | Export waits until no crossings remain. | A line becomes a `Plot` if and only if it has three points or more, no stroke runs back along the one before, and no other two meet. Two strokes of a plot share no place but the point where one follows the other. Only `save` downloads a file, and only of the line that's finished at that moment. | That untangling gets there, that strokes which are apart aren't said to meet, the count on screen, that the button saves, and that a change of choices drops the old line. |
-| Points inside a frozen area never move. | No method of a portrait moves, removes or adds a point inside a frozen circle, and nor does any of the page's four ways to change it. Freezing adds just the circle that's asked for, thawing removes just that one, and neither moves a point. Only the *Hold still* panel can thaw. What's kept after each of them has every circle and frozen point, and reading it back gives the same ones. | That the buttons ask for the right circles, on the eyes or under the pointer, and that the browser hands back what was kept. |
+| Points inside a frozen area never move. | No method of a portrait moves, removes or adds a point inside a frozen circle, and nor does any of the page's four ways to change it. Freezing adds just the circle that's asked for, thawing removes just that one, and neither moves a point. Only the *Hold still* panel can thaw. After either, the page makes a record of the current choices, every circle and every frozen point, which reads back the same. | That the buttons, the pointer and the keys ask for the right circles. That the record is really stored, and that a reload or a new visit gets the right one. |
 | The growing always ends. | Left alone, a portrait reaches a finished line or a dead end, though the proof doesn't say how soon. It refuses to join points only if they're all in a row, as fewer than three always are, and gives up on a crossing only if there is one. | That real faces never reach a dead end, and that the page keeps taking steps and says why it stopped. |
 
 **Where the frozen rule's proof stops.** Only site/src/easel.stet can change the page's portrait, and the compiler checks that no other file makes one. But a function that's added to that file could replace it, and no proof would object. For that there's a `tested claim`, which checks after every event of every page test that the frozen points are those of the last freeze or thaw.
@@ -38,7 +38,7 @@ The face, the light, the scatter, the evenness of the spacing and the drawing ti
 ## What the brief left open
 
 - Freezing holds points, and not the line between them, which may take another way through them.
-- A frozen area belongs to the sheet. If the head turns, the frozen eyes stay behind, and the page says so. Points that are frozen before they've been spaced stay uneven.
+- A frozen area belongs to the sheet. If the head turns, the frozen eyes stay behind, and the page says so. Points that are frozen before they've been spaced stay uneven, which blurs the eyes, so wait for *Join*.
 - Thawing grows the line again. *Reset* puts back the face and the lamp, and thaws nothing.
 - The detail sets how close the points are in black, so a darker picture has more of them and takes longer, both to grow and to plot.
 - The time assumes that the pen speeds up and brakes at a steady rate, takes a corner at its top speed times the cosine of the turn, and stops for a right angle or sharper. It leaves out the trip to the first point.
