@@ -9,6 +9,13 @@ It's a web page of HTML and SVG, written in Stet. Stet's pages are experimental,
     stet prove          # proves the claims
     stet release        # writes the site to site/dist
 
+## Questions for the owner
+
+- **Should a freeze wait until the points are spaced?** It takes hold at once, so eyes that are frozen just after a change or a thaw stay blurred.
+- **Should a freeze hold the line too?** It holds only the points. From Warm to Beaming, about a third of the strokes in the frozen eyes change.
+- **Should thawing and *Reset* ask first?** Each takes one click, and can't be undone.
+- **Should the page keep more than one portrait?** A new visit gets only the one that was changed last, so a change in a forgotten tab replaces one from a tab that has been closed.
+
 ## Using it
 
 - **Pose her.** Pick a smile, or use the sliders. Drag the clay head to turn it, and drag the lamp.
@@ -42,7 +49,7 @@ The face, the light, the scatter, the evenness of the spacing and the drawing ti
 - Thawing grows the line again. *Reset* puts back the face and the lamp, and thaws nothing.
 - The detail sets how close the points are in black, so a darker picture has more of them and takes longer, both to grow and to plot.
 - The time assumes that the pen speeds up and brakes at a steady rate, takes a corner at its top speed times the cosine of the turn, and stops for a right angle or sharper. It leaves out the trip to the first point.
-- A touch counts as a crossing, and so does a stroke that runs back along the one before it.
+- A touch counts as a crossing, and so does a stroke that runs back along the one before it. The pen's width doesn't count, so a thick pen can merge strokes that are close.
 - A move has to save six thousandths of a unit, on a sheet 4,000 wide, which is more than rounding could explain. If a crossing is too slight for that, the free points get another round of spacing, and are joined again. After five such retries the page gives up, leaves the crossing in red, and suggests thawing.
 - Frozen circles can leave fewer than three points, or only a straight row. No loop can go through those without running back over itself, so the page says so, and has nothing to play or save.
 - Each tab has its own portrait, which a reload brings back. A new visit starts from the portrait that was changed last, so the others go when their tabs are closed. The plotter's settings are shared.
