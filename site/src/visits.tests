@@ -53,6 +53,30 @@ pub fn line_points(tab: BrowserTab) -> List<Point> { points_in(path_of(tab, ".li
 
 pub fn in_order(points: [Point]) -> List<Point> { points.sorted_by(it => (it.x, it.y)) }
 
+pub fn number(tab: BrowserTab, selector: Str, name: Str) -> Int {
+  (tab.attribute(css(selector), name) else "").to_int() else panic("that isn't a number")
+}
+
+// A circle's center and radius.
+pub fn measure(tab: BrowserTab, circle: Str) -> (Int, Int, Int) {
+  (number(tab, circle, "cx"), number(tab, circle, "cy"), number(tab, circle, "r"))
+}
+
+// The points that are inside a circle as it's drawn on the sheet.
+fn inside(tab: BrowserTab, circle: Str, points: [Point]) -> List<Point> {
+  (x, y, radius) = measure(tab, circle)
+  in_order(points.filter(it => (it.x - x).pow(2) + (it.y - y).pow(2) <= radius * radius))
+}
+
+pub fn in_eyes(tab: BrowserTab, points: [Point]) -> List<Point> {
+  inside(tab, ".frozen:nth-of-type(1)", points) + inside(tab, ".frozen:nth-of-type(2)", points)
+}
+
+pub fn note(tab: BrowserTab) -> Text { tab.texts(css(".frost-note")).join("") }
+
+// The drawing time, the number of points and the length.
+pub fn figures(tab: BrowserTab) -> List<Text> { tab.texts(css(".figures dd")) }
+
 fn strokes_of(points: [Point]) -> List<Stroke> {
   List.filled_by(points.size, i => Stroke { from: points[i], to: points[(i + 1) % points.size] })
 }

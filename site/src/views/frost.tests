@@ -1,29 +1,10 @@
 import random
 import test_tabs { BrowserTab, css, role, wait }
-import ../visits { in_order, line_points, open_sketch, path_of, points_in, wait_for_line }
+import ../visits {
+  in_eyes, line_points, measure, note, number, open_sketch, path_of, points_in, wait_for_line,
+}
 
 with test_tabs
-
-fn number(tab: BrowserTab, selector: Str, name: Str) -> Int {
-  (tab.attribute(css(selector), name) else "").to_int() else panic("that isn't a number")
-}
-
-// A circle's center and radius.
-fn measure(tab: BrowserTab, circle: Str) -> (Int, Int, Int) {
-  (number(tab, circle, "cx"), number(tab, circle, "cy"), number(tab, circle, "r"))
-}
-
-// The points that are inside a circle as it's drawn on the sheet.
-fn inside(tab: BrowserTab, circle: Str, points: [Point]) -> List<Point> {
-  (x, y, radius) = measure(tab, circle)
-  in_order(points.filter(it => (it.x - x).pow(2) + (it.y - y).pow(2) <= radius * radius))
-}
-
-fn in_eyes(tab: BrowserTab, points: [Point]) -> List<Point> {
-  inside(tab, ".frozen:nth-of-type(1)", points) + inside(tab, ".frozen:nth-of-type(2)", points)
-}
-
-fn note(tab: BrowserTab) -> Text { tab.texts(css(".frost-note")).join("") }
 
 test "frozen eyes keep every point through another smile, lamp and level of detail" {
   set_time_limit(120s)

@@ -1,13 +1,12 @@
-import test_tabs { BrowserTab, css, wait }
+import test_tabs { css, wait }
 import ../line/samples { tour_of }
 import ../plotter/machine { Machine }
 import ../visits {
-  crossing_count, length_of, line_points, open_sketch, path_of, points_in, status, wait_for_line,
+  crossing_count, figures, length_of, line_points, open_sketch, path_of, points_in, status,
+  wait_for_line,
 }
 
 with test_tabs
-
-fn figures(tab: BrowserTab) -> List<Text> { tab.texts(css(".figures dd")) }
 
 test "saving waits for the last crossing, and waits again after a change" {
   set_time_limit(120s)
