@@ -1,6 +1,10 @@
 // A freeze holds the same points, however soon it's asked for.
-import test_tabs { BrowserTab, css, open_tab, role }
-import ./visits { figures, in_eyes, line_points, note, path_of, status, wait_for_line, wait_until }
+import random
+import test_tabs { BrowserTab, becomes_true, css, open_tab, role, wait }
+import ./line/geometry { Point }
+import ./visits {
+  figures, frozen_points, in_eyes, line_points, note, path_of, status, wait_for_line, wait_until,
+}
 
 with test_tabs
 
@@ -98,4 +102,87 @@ test "a freeze from Join onward takes hold at once, and leaves the line alone" {
   expect note(tab) == "Holding 865 points still." and status(tab).starts_with(stage)
   expect path_of(tab, ".line") == line and line != ""
   expect tab.is_enabled("Save as SVG") == (stage == "One line")
+}
+
+type Step = smile | pose | lamp | detail | reset | reload | eyes | circle | thaw_circle
+
+// Takes the steps that the seed draws, and gives the frozen points after each. `pause` is called
+// before each freeze.
+fn session(seed: Int, browser: Str, pause: fn(BrowserTab)) -> List<List<Point>> {
+  var rng = random.new(seed), held = List<List<Point>>()
+  var steps = Step.all[..] + [Step.eyes, :eyes, :circle, :circle]
+  rng.shuffle(edit steps)
+  tab = open_tab("/", browser: browser)
+  tab.click("Sketch")
+  for step in steps {
+    match step {
+      :smile => tab.click(["Calm", "Beaming", "Wry"][rng.below(3)])
+      :pose => slide(tab, "Pose", "Turn", rng.below(71) - 35)
+      :lamp => slide(tab, "Lamp", "Across", rng.below(161) - 80)
+      :detail => tab.click("Study")
+      :reset => tab.click("Reset")
+      :reload => tab.reload()
+      :eyes if tab.is_visible("Thaw the eyes") => tab.click("Thaw the eyes")
+      :eyes => {
+        pause(tab)
+        tab.click("Freeze the eyes")
+      }
+      :circle => {
+        tab.click("Freeze a circle")
+        for _ in 0..=rng.below(6) { tab.press(["left", "up", "+"][rng.below(3)]) }
+        pause(tab)
+        tab.press("enter")
+      }
+      :thaw_circle => if tab.is_visible("Thaw the last circle") {
+        tab.click("Thaw the last circle")
+      }
+    }
+
+    held.push(frozen_points(tab))
+  }
+
+  wait_for_spacing(tab)
+  held.push(frozen_points(tab))
+  tab.close()
+  held
+}
+
+fn slide(tab: BrowserTab, topic: Str, label: Str, amount: Int) {
+  tab.click(role(:tab, topic))
+  tab.type(label, "{amount}")
+  tab.click(role(:tab, "Smile"))
+}
+
+fn wait_for_spacing(tab: BrowserTab) {
+  expect becomes_true(10s, () => tab.count(css(".progress .done")) >= 2)
+}
+
+test "whatever comes before and after, a hasty hand freezes the same points as a patient one" {
+  set_time_limit(120s)
+  seed = each(0..4)
+  var rng = random.new(seed)
+  patient = session(seed, "patient", tab => wait_for_spacing(tab))
+
+  // Scatter and Space last about 550 ms together.
+  hasty = session(seed, "hasty", _ => wait(Duration.from_ms(rng.below(3) * rng.below(300))))
+  expect patient.any(points => points.size > 400)
+  for step, points in patient { expect hasty[step] == points }
+}
+
+test "a circle that's drawn by the pointer at once holds the points that it would at Join" {
+  set_time_limit(120s)
+  var held = List<List<Point>>()
+  for stage in ["Joining", "Spacing", "Scattering"] {
+    tab = open_tab("/", browser: stage)
+    tab.click("Freeze a circle")
+    tab.click("Sketch")
+    tab.point_at(role(:img, "The portrait"), 1800.0, 2900.0)
+    tab.pointer_down()
+    wait_until(tab, stage)
+    tab.pointer_up()
+    held.push(frozen_points(tab))
+    tab.close()
+  }
+
+  expect held[0].size > 50 and held.all(points => points == held[0])
 }

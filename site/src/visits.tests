@@ -72,6 +72,18 @@ pub fn in_eyes(tab: BrowserTab, points: [Point]) -> List<Point> {
   inside(tab, ".frozen:nth-of-type(1)", points) + inside(tab, ".frozen:nth-of-type(2)", points)
 }
 
+// The points on the sheet that are inside any circle that's shown as frozen.
+pub fn frozen_points(tab: BrowserTab) -> List<Point> {
+  shown = if tab.count(css(".points")) > 0 { path_of(tab, ".points") } else { path_of(tab, ".line") }
+  points = points_in(shown)
+  var frozen = List<Point>()
+  for place in 1..=tab.count(css(".frozen")) {
+    frozen += inside(tab, ".frozen:nth-of-type({place})", points)
+  }
+
+  frozen
+}
+
 pub fn note(tab: BrowserTab) -> Text { tab.texts(css(".frost-note")).join("") }
 
 // The drawing time, the number of points and the length.

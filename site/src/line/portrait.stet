@@ -100,7 +100,9 @@ pub fn Portrait.regrow(edit self, tones: Tones, gap: Gap) {
   @retries_left = most_retries
 }
 
+// Points that are frozen before they've been spaced would stay uneven for good.
 pub fn Portrait.freeze(edit self, area: Area) {
+  proved require @stage is not :spacing(_)
   claim @stipple.areas == with_area(old @stipple.areas, area)
   claim @stipple.points == old @stipple.points and identical(@stage, old @stage)
 
