@@ -11,7 +11,6 @@ It's a web page of HTML and SVG, written in Stet. Stet's pages are experimental,
 
 ## Questions for the owner
 
-- **Should a freeze wait until the points are spaced?** It takes hold at once, so eyes that are frozen just after a change or a thaw stay blurred.
 - **Should a freeze hold the line too?** It holds only the points. From Warm to Beaming, about a third of the strokes in the frozen eyes change.
 - **Should thawing and *Reset* ask first?** Each takes one click, and can't be undone.
 - **Should the page keep more than one portrait?** A new visit gets only the one that was changed last, so a change in a forgotten tab replaces one from a tab that has been closed.
@@ -36,6 +35,7 @@ The claims hold for every call that returns. Those about the page's own state al
 | An untangling move is kept only if it shortens the line. | A move that's kept makes the whole line shorter, whether it's measured to a thousandth of a unit or any number of times more finely. Any other leaves it exactly as it was. From joining to the end, each step leaves the same line or a shorter one, unless it drops a line that still crosses itself, for a retry. | That good moves are found and kept. The line after a retry is a new one, and may be longer. |
 | Export waits until no crossings remain. | A line becomes a `Plot` if and only if it has three points or more, no stroke runs back along the one before, and no other two meet. Two strokes of a plot share no place but the point where one follows the other. Only `save` downloads a file, and only of the line that's finished at that moment. | That untangling gets there, that strokes which are apart aren't said to meet, the count on screen, that the button saves, and that a change of choices drops the old line. |
 | Points inside a frozen area never move. | No method of a portrait moves, removes or adds a point inside a frozen circle, and nor does any of the page's four ways to change it. Freezing adds just the circle that's asked for, thawing removes just that one, and neither moves a point. Only the *Hold still* panel can thaw. After either, the page makes a record of the current choices, every circle and every frozen point, which reads back the same. | That the buttons, the pointer and the keys ask for the right circles. That the record is really stored, and that a reload or a new visit gets the right one. |
+| How soon you click doesn't change which points a freeze holds. | No circle is frozen during *Scatter* or *Space*. Finishing the spacing moves no frozen point, and changes nothing if the spacing is already over. | That an early freeze holds just the points that it would have at *Join*, whatever comes next. A retry is the one exception, as below. |
 | The growing always ends. | Left alone, a portrait reaches a finished line or a dead end, though the proof doesn't say how soon. It refuses to join points only if they're all in a row, as fewer than three always are, and gives up on a crossing only if there is one. | That real faces never reach a dead end, and that the page keeps taking steps and says why it stopped. |
 
 **Where the frozen rule's proof stops.** Only site/src/easel.stet can change the page's portrait, and the compiler checks that no other file makes one. But a function that's added to that file could replace it, and no proof would object. For that there's a `tested claim`, which checks after every event of every page test that the frozen points are those of the last freeze or thaw.
@@ -45,12 +45,13 @@ The face, the light, the scatter, the evenness of the spacing and the drawing ti
 ## What the brief left open
 
 - Freezing holds points, and not the line between them, which may take another way through them.
-- A frozen area belongs to the sheet. If the head turns, the frozen eyes stay behind, and the page says so. Points that are frozen before they've been spaced stay uneven, which blurs the eyes, so wait for *Join*.
+- A frozen area belongs to the sheet. If the head turns, the frozen eyes stay behind, and the page says so.
+- A freeze during *Scatter* or *Space* finishes the spacing first, and the page takes no other input until it has. So whatever you do next comes after the freeze. From *Join* onward, and at a dead end, a freeze takes hold at once and leaves the line alone. Points that are frozen already stay where they are, even uneven ones from an earlier visit.
 - Thawing grows the line again. *Reset* puts back the face and the lamp, and thaws nothing.
 - The detail sets how close the points are in black, so a darker picture has more of them and takes longer, both to grow and to plot.
 - The time assumes that the pen speeds up and brakes at a steady rate, takes a corner at its top speed times the cosine of the turn, and stops for a right angle or sharper. It leaves out the trip to the first point.
 - A touch counts as a crossing, and so does a stroke that runs back along the one before it. The pen's width doesn't count, so a thick pen can merge strokes that are close.
-- A move has to save six thousandths of a unit, on a sheet 4,000 wide, which is more than rounding could explain. If a crossing is too slight for that, the free points get another round of spacing, and are joined again. After five such retries the page gives up, leaves the crossing in red, and suggests thawing.
+- A move has to save six thousandths of a unit, on a sheet 4,000 wide, which is more than rounding could explain. If a crossing is too slight for that, the free points get another round of spacing, and are joined again. After five such retries the page gives up, leaves the crossing in red, and suggests thawing. A retry moves the free points, so a freeze before one and a freeze after it can hold different points.
 - Frozen circles can leave fewer than three points, or only a straight row. No loop can go through those without running back over itself, so the page says so, and has nothing to play or save.
 - Each tab has its own portrait, which a reload brings back. A new visit starts from the portrait that was changed last, so the others go when their tabs are closed. The plotter's settings are shared.
 

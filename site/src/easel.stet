@@ -36,8 +36,10 @@ pub fn grow(tones: Tones) {
 }
 
 pub fn freeze(area: Area) {
+  proved require @picture.stage is not :spacing(_)
   claim @picture.stipple.areas == with_area(old @picture.stipple.areas, area)
   claim @picture.stipple.points == old @picture.stipple.points
+  claim identical(@picture.stage, old @picture.stage)
 
   @picture.freeze(area)
   @last_frost = Frost.of(@picture.stipple)

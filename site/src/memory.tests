@@ -1,7 +1,12 @@
 import random
 import test_tabs { BrowserTab, css, open_tab, role }
+import ./choices { Detail, Smile }
+import ./face/lighting { light }
+import ./face/sculpture { sculpt }
+import ./face/sitting { Face, Lamp }
 import ./line/geometry { Point }
-import ./visits { in_order, open_sketch, path_of, points_in }
+import ./line/scatter { scatter }
+import ./visits { frozen_among, frozen_points, open_sketch, path_of, points_in }
 
 with test_tabs
 
@@ -10,12 +15,12 @@ test "a reload keeps the frozen eyes, though another tab has thawed its own sinc
   tab = open_sketch()
   other = open_tab("/")
   tab.click("Freeze the eyes")
-  points = points_in(path_of(tab, ".points"))
+  before = sight_of(tab)
   other.click("Freeze the eyes")
   other.click("Thaw the eyes")
   tab.reload()
-  expect tab.count(css(".frozen")) == 2
-  expect Set.of(points_in(path_of(tab, ".points"))) == Set.of(points)
+  expect before.circle_count == 2 and before.frozen.size > 100
+  expect_to_start_from(tab, before)
 }
 
 test "a new visit doesn't put one tab's frozen eyes on another tab's head" {
@@ -41,15 +46,27 @@ test "a tab that has changed nothing comes back as it was, whatever another has 
   expect untouched.count(css(".frozen")) == 2 and untouched.value("Curve") == "60"
 }
 
-// What a tab shows before its points are spaced. They depend on every choice and frozen point.
-data Sight { pressed: List<Text>, circle_count: Int, points: List<Point> }
+// What a tab shows of its portrait at any stage.
+data Sight { pressed: List<Text>, circle_count: Int, frozen: List<Point> }
 
 fn sight_of(tab: BrowserTab) -> Sight {
   Sight {
     pressed: tab.texts(css("[aria-pressed=true]")),
     circle_count: tab.count(css(".frozen")),
-    points: in_order(points_in(path_of(tab, ".points"))),
+    frozen: frozen_points(tab),
   }
+}
+
+// A page that has just opened shows the frozen points, and a scatter that depends on every choice.
+fn expect_to_start_from(tab: BrowserTab, sight: Sight) {
+  expect sight_of(tab) == sight
+  smile = Smile.all.first_where(it => sight.pressed.has(it.label)) else panic("no smile")
+  detail = Detail.all.first_where(it => sight.pressed.has(it.label)) else panic("no detail")
+  scattered = scatter(light(sculpt(Face { mouth: smile.mouth }), Lamp {}), detail.gap)
+  var expected = Set.of(scattered)
+  for point in frozen_among(tab, scattered) { _ = expected.swap_remove(point) }
+  for point in sight.frozen { expected.add(point) }
+  expect Set.of(points_in(path_of(tab, ".points"))) == expected
 }
 
 type Step = change_smile | change_detail | freeze_or_thaw | reload | reopen
@@ -71,13 +88,13 @@ test "a reload brings back the tab's own portrait, and a new visit the one that 
         tab.click(if before.circle_count == 0 { "Freeze the eyes" } else { "Thaw the eyes" })
       :reload => {
         tab.reload()
-        expect sight_of(tab) == before
+        expect_to_start_from(tab, before)
         continue
       }
       :reopen => {
         tab.close()
         tab = open_tab("/")
-        expect sight_of(tab) == changed_last
+        expect_to_start_from(tab, changed_last)
         continue
       }
     }

@@ -37,8 +37,20 @@ pub fn freeze(areas: [Area]) {
   claim before easel.freeze(area) { areas.has(area) }
   claim after easel.freeze returned _ { memory.keep called }
 
+  finish_spacing()
   for area in areas { easel.freeze(area) }
   keep()
+}
+
+// Takes the very steps that waiting for Join would. There's no pause between them, so nothing
+// that's done next can come before the freeze, not even a reload.
+fn finish_spacing() {
+  claim easel.picture.stage is not :spacing(_)
+  claim if old easel.picture.stage is not :spacing(_) {
+    identical(easel.picture, old easel.picture)
+  }
+
+  while easel.picture.stage is :spacing(_) { easel.grow(@tones) }
 }
 
 pub fn freeze_eyes() { freeze(eye_areas(@face.pose)) }

@@ -72,16 +72,19 @@ pub fn in_eyes(tab: BrowserTab, points: [Point]) -> List<Point> {
   inside(tab, ".frozen:nth-of-type(1)", points) + inside(tab, ".frozen:nth-of-type(2)", points)
 }
 
-// The points on the sheet that are inside any circle that's shown as frozen.
-pub fn frozen_points(tab: BrowserTab) -> List<Point> {
-  shown = if tab.count(css(".points")) > 0 { path_of(tab, ".points") } else { path_of(tab, ".line") }
-  points = points_in(shown)
+// The points that are inside each circle that's shown as frozen.
+pub fn frozen_among(tab: BrowserTab, points: [Point]) -> List<Point> {
   var frozen = List<Point>()
   for place in 1..=tab.count(css(".frozen")) {
     frozen += inside(tab, ".frozen:nth-of-type({place})", points)
   }
 
   frozen
+}
+
+pub fn frozen_points(tab: BrowserTab) -> List<Point> {
+  has_dots = tab.count(css(".points")) > 0
+  frozen_among(tab, if has_dots { points_in(path_of(tab, ".points")) } else { line_points(tab) })
 }
 
 pub fn note(tab: BrowserTab) -> Text { tab.texts(css(".frost-note")).join("") }

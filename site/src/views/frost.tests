@@ -1,7 +1,11 @@
+import json
 import random
-import test_tabs { BrowserTab, css, role, wait }
+import test_tabs { BrowserTab, css, open_blank_tab, role, wait }
+import ../frozen { Frost }
+import ../line/samples { points_at }
 import ../visits {
-  in_eyes, line_points, measure, note, number, open_sketch, path_of, points_in, wait_for_line,
+  in_eyes, in_order, line_points, measure, note, number, open_sketch, path_of, points_in, status,
+  wait_for_line,
 }
 
 with test_tabs
@@ -29,15 +33,29 @@ test "frozen eyes keep every point through another smile, lamp and level of deta
   expect not eyes.all(point => points_in(path_of(tab, ".points")).has(point))
 }
 
-test "points that are frozen in the middle of spacing stop where they are" {
+test "eyes that are asked for in the middle of spacing never move once they're shown as frozen" {
   set_time_limit(120s)
   tab = open_sketch()
   wait(300ms)
   tab.click("Freeze the eyes")
-  points = points_in(path_of(tab, ".points"))
-  wait(100ms)
-  later = points_in(path_of(tab, ".points"))
-  expect later != points and in_eyes(tab, later) == in_eyes(tab, points)
+  eyes = in_eyes(tab, points_in(path_of(tab, ".points")))
+  wait_for_line(tab)
+  expect eyes.size > 100 and in_eyes(tab, line_points(tab)) == eyes
+}
+
+test "uneven points from an earlier visit stay put when an early freeze overlaps them" {
+  set_time_limit(120s)
+  area = Area { center: Point { x: 2000, y: 2500 }, radius: 100 }
+  points = points_at([(1990, 2500), (1991, 2500), (1991, 2501), (2060, 2440)])
+  tab = open_blank_tab()
+  tab.store(:local, "frost", json.encode(Frost { areas: [area], points }))
+  tab.visit("/")
+  tab.click("Freeze a circle")
+  tab.press("down")
+  expect status(tab).starts_with("Scattering")
+  tab.press("enter")
+  expect tab.count(css(".frozen")) == 2
+  expect in_order(points_in(path_of(tab, ".points")).filter(it => area.holds(it))) == points
 }
 
 test "frozen eyes keep every point through Reset, a reload and the line that grows after it" {
