@@ -6,7 +6,9 @@ import ./face/sculpture { sculpt }
 import ./face/sitting { Face, Lamp }
 import ./line/geometry { Point }
 import ./line/scatter { scatter }
-import ./visits { frozen_among, frozen_points, open_sketch, path_of, points_in }
+import ./visits {
+  frozen_among, frozen_points, note, open_sketch, path_of, points_in, wait_for_line,
+}
 
 with test_tabs
 
@@ -101,4 +103,46 @@ test "a reload brings back the tab's own portrait, and a new visit the one that 
 
     changed_last = sight_of(tab)
   }
+}
+
+// How many characters of keys and values Chromium keeps for a site.
+const quota = 5 * 1024 * 1024
+
+// Fills the lasting storage with other data, until there's only this much room.
+fn leave_room(tab: BrowserTab, room: Int) {
+  tab.store(:local, "filler", "")
+  used = tab.stored_keys(:local).sum(key => key.size + (tab.stored(:local, key) else "").size)
+  tab.store(:local, "filler", "x".repeat(quota - used - room))
+}
+
+fn says_unsaved(tab: BrowserTab) -> Bool {
+  tab.texts(role(:alert)).any(text => text.contains("Your changes couldn't be saved"))
+}
+
+test "a change that doesn't fit leaves another tab's portrait whole for the next visit" {
+  set_time_limit(120s)
+  (first, second) = (open_tab("/"), open_tab("/"))
+  wait_for_line(first)
+  first.click("Freeze the eyes")
+  second.click("Sketch")
+  second.click(role(:tab, "Pose"))
+  second.type("Turn", "30")
+  wait_for_line(second)
+  second.click("Freeze the eyes")
+  leave_room(second, 200)
+  first.click("Wry")
+
+  visit = open_tab("/")
+  expect sight_of(visit).pressed == ["Warm", "Sketch", "A4"]
+  expect note(visit) == "Holding 444 points still."
+    and frozen_points(visit) == frozen_points(second)
+  visit.click(role(:tab, "Pose"))
+  expect visit.value("Turn") == "30"
+
+  expect says_unsaved(first) and not says_unsaved(second)
+  wait_for_line(first)
+  unsaved = sight_of(first)
+  expect unsaved.pressed == ["Wry", "Portrait", "A4"] and note(first) == "Holding 865 points still."
+  first.reload()
+  expect_to_start_from(first, unsaved)
 }
