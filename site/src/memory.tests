@@ -108,7 +108,8 @@ test "a reload brings back the tab's own portrait, and a new visit the one that 
 // How many characters of keys and values Chromium keeps for a site.
 const quota = 5 * 1024 * 1024
 
-// Fills the lasting storage with other data, until there's only this much room.
+// Fills the lasting storage with other data, until there's at most this much room. A key of Stet's
+// own, which isn't listed, takes up to 200 characters of it.
 fn leave_room(tab: BrowserTab, room: Int) {
   tab.store(:local, "filler", "")
   used = tab.stored_keys(:local).sum(key => key.size + (tab.stored(:local, key) else "").size)
@@ -145,4 +146,40 @@ test "a change that doesn't fit leaves another tab's portrait whole for the next
   expect unsaved.pressed == ["Wry", "Portrait", "A4"] and note(first) == "Holding 865 points still."
   first.reload()
   expect_to_start_from(first, unsaved)
+}
+
+test "however little room there is, a new visit gets the last portrait that was stored whole" {
+  set_time_limit(120s)
+  var rng = random.new(each(0..3))
+  tabs = [open_sketch(), open_tab("/")]
+  var stored = sight_of(tabs[0]), refused_count = 0
+
+  // A smile takes a few characters more or less, and frozen eyes take thousands.
+  var rooms = [200, 200, 200, 200, 3000, 3000, 12_000, 12_000, 100_000, 100_000]
+  rng.shuffle(edit rooms)
+  for room in rooms {
+    tab = tabs[rng.below(tabs.size)]
+    leave_room(tab, room)
+    pressed = sight_of(tab).pressed
+    match rng.below(4) {
+      0 => tab.click(if pressed.has("Glum") { "Beaming" } else { "Glum" })
+      1 => tab.click(if pressed.has("Study") { "Sketch" } else { "Study" })
+      else =>
+        tab.click(if tab.count(css(".frozen")) == 0 { "Freeze the eyes" } else { "Thaw the eyes" })
+    }
+
+    if says_unsaved(tab) {
+      expect room < 100_000
+      refused_count += 1
+      tab.click("Dismiss")
+    } else {
+      stored = sight_of(tab)
+    }
+
+    visit = open_tab("/")
+    expect sight_of(visit) == stored
+    visit.close()
+  }
+
+  expect refused_count > 0
 }
