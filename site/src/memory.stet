@@ -4,28 +4,43 @@ import json { Json }
 import storage
 import ./choices { Choices }
 import ./frozen { Frost }
+import ./line/geometry { Point }
+import ./line/stipple { Area }
 
 // Frozen points belong with the face that they were frozen on, so neither is ever kept alone.
 pub data Work is Json { choices: Choices, frost: Frost }
 
-// With `frozen.survives_a_reload`, this says that writing a tab's work down loses no frozen point.
-pub proof fn reads_back(work: Work) {
+// The work that was changed last. It's one value under one key, so it's stored whole or not at all.
+// Earlier versions stored just a Frost there, and kept the choices under a key of their own.
+data Latest is Json { choices: Choices? = none, areas: List<Area> = [], points: List<Point> = [] }
+
+fn Latest.of(work: Work) -> Latest {
+  Latest { choices: work.choices, areas: work.frost.areas, points: work.frost.points }
+}
+
+fn Latest.work(self, earlier: Choices) -> Work {
+  Work { choices: @choices else earlier, frost: Frost { areas: @areas, points: @points } }
+}
+
+// With `frozen.survives_a_reload`, this says that writing work down loses no frozen point, and that
+// it never comes back with other choices.
+pub proof fn reads_back(work: Work, earlier: Choices) {
   claim if json.try_decode<Work>(json.encode(work)) returns decoded { decoded == work }
+  claim if json.try_decode<Latest>(json.encode(Latest.of(work))) returns decoded {
+    decoded is some(stored) and stored.work(earlier) == work
+  }
 }
 
 live own = storage.slot("work", Work { choices: Choices {}, frost: Frost {} }, area: :session)
+live latest = storage.slot("frost", Latest {})
+live earlier_choices = storage.slot("choices", Choices {})
 
-// These are two slots so that moving a slider doesn't make other tabs read every point again.
-live latest_choices = storage.slot("choices", Choices {})
-live latest_frost = storage.slot("frost", Frost {})
-
-pub live kept = @own.found else Work { choices: @latest_choices.value, frost: @latest_frost.value }
+pub live kept = @own.found else @latest.value.work(@earlier_choices.value)
 
 // Even a tab that has changed nothing comes back as it was.
 task keep_first_work { @own.set(@kept) }
 
 pub fn keep(work: Work) {
   @own.set(work)
-  @latest_choices.set(work.choices)
-  @latest_frost.set(work.frost)
+  @latest.set(Latest.of(work))
 }

@@ -1,5 +1,5 @@
 import random
-import test_tabs { BrowserTab, css, open_tab, role }
+import test_tabs { BrowserTab, css, open_blank_tab, open_tab, role }
 import ./choices { Detail, Smile }
 import ./face/lighting { light }
 import ./face/sculpture { sculpt }
@@ -168,10 +168,10 @@ test "however little room there is, a new visit gets the last portrait that was 
         tab.click(if tab.count(css(".frozen")) == 0 { "Freeze the eyes" } else { "Thaw the eyes" })
     }
 
+    // The notice stays until one of that tab's changes is stored.
     if says_unsaved(tab) {
       expect room < 100_000
       refused_count += 1
-      tab.click("Dismiss")
     } else {
       stored = sight_of(tab)
     }
@@ -182,4 +182,32 @@ test "however little room there is, a new visit gets the last portrait that was 
   }
 
   expect refused_count > 0
+}
+
+test "what an earlier version stored opens, and lasts until a change is stored whole" {
+  set_time_limit(120s)
+  tab = open_blank_tab()
+  tab.store(:local, "choices", `{"face":{"mouth":{"smile":-75}},"detail":"sketch"}`)
+  tab.store(
+    :local,
+    "frost",
+    `{"areas":[{"center":{"x":900,"y":800},"radius":90,"is_eye":false}],"points":[{"x":910,"y":820}]}`,
+  )
+  earlier = Sight {
+    pressed: ["Glum", "Sketch", "A4"],
+    circle_count: 1,
+    frozen: [Point { x: 910, y: 820 }],
+  }
+
+  tab.visit("/")
+  expect_to_start_from(tab, earlier)
+
+  tab.set_storage_full(true)
+  tab.click("Calm")
+  tab.set_storage_full(false)
+  expect says_unsaved(tab)
+  expect_to_start_from(open_tab("/"), earlier)
+
+  tab.click("Wry")
+  expect_to_start_from(open_tab("/"), Sight { ..earlier, pressed: ["Wry", "Sketch", "A4"] })
 }
