@@ -2,8 +2,10 @@
 import random
 import test_tabs { BrowserTab, becomes_true, css, open_tab, role, wait }
 import ./line/geometry { Point }
+import ./line/samples { knot }
 import ./visits {
-  figures, frozen_points, in_eyes, line_points, note, path_of, status, wait_for_line, wait_until,
+  figures, frozen_points, in_eyes, line_points, note, open_with_only, path_of, status,
+  wait_for_line, wait_until,
 }
 
 with test_tabs
@@ -185,4 +187,20 @@ test "a circle that's drawn by the pointer at once holds the points that it woul
   }
 
   expect held[0].size > 50 and held.all(points => points == held[0])
+}
+
+test "a freeze takes hold at a dead end, and on the way to one" {
+  set_time_limit(120s)
+  (points, reason) =
+    each((knot, "Untangling couldn't part"), (knot[..2].list(), "A loop can't be made"))
+  tab = open_with_only(points)
+  freeze_eyes_at_once(tab)
+  expect tab.count(css(".frozen")) == 8
+  wait_until(tab, reason)
+  line = path_of(tab, ".line")
+  tab.press_in("Freeze a circle", "enter")
+  tab.press("down")
+  tab.press("enter")
+  expect tab.count(css(".frozen")) == 9 and note(tab) == "Holding {points.size} points still."
+  expect status(tab).starts_with(reason) and path_of(tab, ".line") == line
 }
