@@ -9,12 +9,6 @@ It's a web page of HTML and SVG, written in Stet. Stet's pages are experimental,
     stet prove          # proves the claims
     stet release        # writes the site to site/dist
 
-## Questions for the owner
-
-- **Should a freeze hold the line too?** It holds only the points. From Warm to Beaming, about a third of the strokes in the frozen eyes change.
-- **Should thawing and *Reset* ask first?** Each takes one click, and can't be undone.
-- **Should the page keep more than one portrait?** A new visit gets only the one that was changed last, so a change in a forgotten tab replaces one from a tab that has been closed.
-
 ## Using it
 
 - **Pose her.** Pick a smile, or use the sliders. Drag the clay head to turn it, and drag the lamp.
@@ -34,8 +28,8 @@ The claims hold for every call that returns. Those about the page's own state al
 | The line visits every point exactly once, and closes on itself. | A finished line stops at each of the portrait's current points exactly once, and nowhere else. The downloaded file ends with a path that reads back as just those stops, in order, and closes. | That joining finds such an order, which is also checked on every call. The rest of the file: its size, its words, and that it's valid SVG with nothing else to draw. |
 | An untangling move is kept only if it shortens the line. | A move that's kept makes the whole line shorter, whether it's measured to a thousandth of a unit or any number of times more finely. Any other leaves it exactly as it was. From joining to the end, each step leaves the same line or a shorter one, unless it drops a line that still crosses itself, for a retry. | That good moves are found and kept. The line after a retry is a new one, and may be longer. |
 | Export waits until no crossings remain. | A line becomes a `Plot` if and only if it has three points or more, no stroke runs back along the one before, and no other two meet. Two strokes of a plot share no place but the point where one follows the other. Only `save` downloads a file, and only of the line that's finished at that moment. | That untangling gets there, that strokes which are apart aren't said to meet, the count on screen, that the button saves, and that a change of choices drops the old line. |
-| Points inside a frozen area never move. | No method of a portrait moves, removes or adds a point inside a frozen circle, and nor does any of the page's four ways to change it. Freezing adds just the circle that's asked for, thawing removes just that one, and neither moves a point. Only the *Hold still* panel can thaw. After either, the page makes a record of the current choices, every circle and every frozen point, which reads back the same. | That the buttons, the pointer and the keys ask for the right circles. That the record is really stored, and that a reload or a new visit gets the right one. |
-| How soon you click doesn't change which points a freeze holds. | No circle is frozen during *Scatter* or *Space*. Finishing the spacing moves no frozen point, and changes nothing if the spacing is already over. | That an early freeze holds just the points that it would have at *Join*, whatever comes next. A retry is the one exception, as below. |
+| Points inside a frozen area never move. | No method of a portrait moves, removes or adds a point inside a frozen circle, and nor does any of the page's four ways to change it. Freezing adds just the circle that's asked for, thawing removes just that one, and neither moves a point, though an early freeze first finishes spacing the free ones. Only the *Hold still* panel can thaw. After either, the page makes a record of the current choices, every circle and every frozen point, which reads back the same. | That the buttons, the pointer and the keys ask for the right circles. That the record is really stored, and that a reload or a new visit gets the right one. |
+| How soon you click doesn't change which points a freeze holds. | No circle is frozen during *Scatter* or *Space*. Finishing the spacing moves no frozen point, and changes nothing if the spacing is already over. | That an early freeze holds just the points that it would have at *Join*, whatever comes next, and that a later one leaves the line on screen alone. A retry is the one exception, as below. |
 | A new visit never gets one portrait's choices with another's frozen points. | The record for the next visit reads back as the choices and the frozen points that it was made from, whatever choices an earlier version left behind. | That it's stored in one piece, even when storage is nearly full, and that what earlier versions stored still opens. |
 | The growing always ends. | Left alone, a portrait reaches a finished line or a dead end, though the proof doesn't say how soon. It refuses to join points only if they're all in a row, as fewer than three always are, and gives up on a crossing only if there is one. | That real faces never reach a dead end, and that the page keeps taking steps and says why it stopped. |
 
@@ -43,18 +37,18 @@ The claims hold for every call that returns. Those about the page's own state al
 
 The face, the light, the scatter, the evenness of the spacing and the drawing time are only tested. The time is tested against sums done by hand, and hasn't been compared with a real plotter.
 
-## What the brief left open
+## The other rules
 
 - Freezing holds points, and not the line between them, which may take another way through them.
 - A frozen area belongs to the sheet. If the head turns, the frozen eyes stay behind, and the page says so.
-- A freeze during *Scatter* or *Space* finishes the spacing first, and the page takes no other input until it has. So whatever you do next comes after the freeze. From *Join* onward, and at a dead end, a freeze takes hold at once and leaves the line alone. Points that are frozen already stay where they are, even uneven ones from an earlier visit.
-- Thawing grows the line again. *Reset* puts back the face and the lamp, and thaws nothing.
+- A freeze during *Scatter* or *Space* finishes the spacing first, which stalls the page for about half a second, or a few seconds for the darkest engraving. Whatever you do next comes after the freeze. From *Join* onward, and at a dead end, a freeze takes hold at once and leaves the line alone. Points that are frozen already stay where they are, even uneven ones from an earlier visit.
+- Thawing grows the line again. *Reset* puts back the face and the lamp, and thaws nothing. Neither asks first.
 - The detail sets how close the points are in black, so a darker picture has more of them and takes longer, both to grow and to plot.
 - The time assumes that the pen speeds up and brakes at a steady rate, takes a corner at its top speed times the cosine of the turn, and stops for a right angle or sharper. It leaves out the trip to the first point.
 - A touch counts as a crossing, and so does a stroke that runs back along the one before it. The pen's width doesn't count, so a thick pen can merge strokes that are close.
 - A move has to save six thousandths of a unit, on a sheet 4,000 wide, which is more than rounding could explain. If a crossing is too slight for that, the free points get another round of spacing, and are joined again. After five such retries the page gives up, leaves the crossing in red, and suggests thawing. A retry moves the free points, so a freeze before one and a freeze after it can hold different points.
 - Frozen circles can leave fewer than three points, or only a straight row. No loop can go through those without running back over itself, so the page says so, and has nothing to play or save.
-- Each tab has its own portrait, which a reload brings back. A new visit starts from the portrait that was changed last, so the others go when their tabs are closed. The plotter's settings are shared.
+- Each tab has its own portrait, which a reload brings back. A new visit starts from one portrait, the one that was changed last, so the others go when their tabs are closed. The plotter's settings are shared.
 - A portrait is stored whole or not at all. If a change doesn't fit, its tab says so and goes on working, and a new visit gets the last portrait that did fit.
 
 ## The code
