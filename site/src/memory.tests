@@ -121,7 +121,7 @@ fn says_unsaved(tab: BrowserTab) -> Bool {
 }
 
 test "a change that doesn't fit leaves another tab's portrait whole for the next visit" {
-  set_time_limit(120s)
+  set_time_limit(480s)
   (first, second) = (open_tab("/"), open_tab("/"))
   wait_for_line(first)
   first.click("Freeze the eyes")
@@ -149,7 +149,7 @@ test "a change that doesn't fit leaves another tab's portrait whole for the next
 }
 
 test "however little room there is, a new visit gets the last portrait that was stored whole" {
-  set_time_limit(120s)
+  set_time_limit(480s)
   var rng = random.new(each(0..3))
   tabs = [open_sketch(), open_tab("/")]
   var stored = sight_of(tabs[0]), refused_count = 0

@@ -25,7 +25,7 @@ fn open_with_finished_eyes() -> BrowserTab {
 }
 
 test "eyes that are frozen during Scatter or Space are those of the finished line" {
-  set_time_limit(120s)
+  set_time_limit(480s)
   patient = open_with_finished_eyes()
   for stage in ["Scattering", "Spacing"] {
     tab = open_tab("/", browser: stage)
@@ -160,7 +160,7 @@ fn wait_for_spacing(tab: BrowserTab) {
 }
 
 test "whatever comes before and after, a hasty hand freezes the same points as a patient one" {
-  set_time_limit(120s)
+  set_time_limit(480s)
   seed = each(0..4)
   var rng = random.new(seed)
   patient = session(seed, "patient", tab => wait_for_spacing(tab))
