@@ -29,7 +29,7 @@ The claims hold for every call that returns. Those about the page's own state al
 | An untangling move is kept only if it shortens the line. | A move that's kept makes the whole line shorter, whether it's measured to a thousandth of a unit or any number of times more finely. Any other leaves it exactly as it was. From joining to the end, each step leaves the same line or a shorter one, unless it drops a line that still crosses itself, for a retry. | That good moves are found and kept. The line after a retry is a new one, and may be longer. |
 | Export waits until no crossings remain. | A line becomes a `Plot` if and only if it has three points or more, no stroke runs back along the one before, and no other two meet. Two strokes of a plot share no place but the point where one follows the other. Only `save` downloads a file, and only of the line that's finished at that moment. | That untangling gets there, that strokes which are apart aren't said to meet, the count on screen, that the button saves, and that a change of choices drops the old line. |
 | Points inside a frozen area never move. | No method of a portrait moves, removes or adds a point inside a frozen circle, and nor does any of the page's four ways to change it. Freezing adds just the circle that's asked for, thawing removes just that one, and neither moves a point, though an early freeze first finishes spacing the free ones. Only the *Hold still* panel can thaw. After either, the page makes a record of the current choices, every circle and every frozen point, which reads back the same. | That the buttons, the pointer and the keys ask for the right circles. That the record is really stored, and that a reload or a new visit gets the right one. |
-| How soon you click doesn't change which points a freeze holds. | No circle is frozen during *Scatter* or *Space*. Finishing the spacing moves no frozen point, and changes nothing if the spacing is already over. | That an early freeze holds just the points that it would have at *Join*, whatever comes next, and that a later one leaves the line on screen alone. A retry is the one exception, as below. |
+| How soon you click doesn't change which points a freeze holds. | A freeze takes hold only when the spacing is over. Finishing the spacing moves no frozen point, and changes nothing if the spacing is already over. | That an early freeze holds just the points that it would have at *Join*, whatever comes next, and that a later one leaves the line on screen alone. The rule has one exception, for retries, which is given below. |
 | A new visit never gets one portrait's choices with another's frozen points. | The record for the next visit reads back as the choices and the frozen points that it was made from, whatever choices an earlier version left behind. | That it's stored in one piece, even when storage is nearly full, and that what earlier versions stored still opens. |
 | The growing always ends. | Left alone, a portrait reaches a finished line or a dead end, though the proof doesn't say how soon. It refuses to join points only if they're all in a row, as fewer than three always are, and gives up on a crossing only if there is one. | That real faces never reach a dead end, and that the page keeps taking steps and says why it stopped. |
 
