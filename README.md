@@ -16,8 +16,9 @@ It's a web page of HTML and SVG, written in Stet. Stet's pages are experimental,
 - **Freeze the eyes,** or any circle that you draw on the sheet, and try other smiles. The arrow keys, + and −, and Enter can place a circle too.
 - **Set up the plotter,** and read off the drawing time. *Watch the pen* plays the drawing back in 20 seconds.
 - **Save as SVG.** The file has one closed path at the paper's true size. The estimated time is in its name and its description.
+- **Keep this take** to put the finished line on the shelf, below the sheet. *Open* brings a take back, and *Compare* on two of them shows them side by side.
 
-The browser keeps your choices and the frozen points for your next visit.
+The browser keeps your choices, the frozen points and the shelf for your next visit.
 
 ## The rules, and what's proved
 
@@ -50,6 +51,27 @@ The face, the light, the scatter, the evenness of the spacing and the drawing ti
 - Frozen circles can leave fewer than three points, or only a straight row. No loop can go through those without running back over itself, so the page says so, and has nothing to play or save.
 - Each tab has its own portrait, which a reload brings back. A new visit starts from one portrait, the one that was changed last, so the others go when their tabs are closed. The plotter's settings are shared.
 - A portrait is stored whole or not at all. If a change doesn't fit, its tab says so and goes on working, and a new visit gets the last portrait that did fit.
+
+## The shelf's rules
+
+These three must always hold:
+
+- A take never changes. Until it's removed, it opens stroke for stroke as it was kept.
+- Opening a take never moves, adds or removes a point in a frozen area.
+- Whatever was stored, only one closed, uncrossed line that visits each of its points once can be saved.
+
+And the others:
+
+- A take is a finished line with its face, lamp and detail. It has no frozen circles, and its drawing time is for the plotter as it's set now.
+- A new take is numbered one above the highest on the shelf, so the highest number is used again once its take is removed. Numbers never change.
+- The same line with the same choices is kept only once. Two lines are the same if the pen makes the same stops in the same order.
+- The shelf holds twelve, and no take makes way for another. If it's full, or the browser can't store a take, the page says so each time.
+- All tabs share the shelf. *Remove* asks first, and leaves the sheet alone.
+- A take opens only if it has exactly the points that are held in every frozen circle. Otherwise it's marked "Needs a thaw". Opening freezes and thaws nothing, and ends any growing, playback or comparison.
+- Opening counts as a change to the tab's portrait. A reload or a new visit gets the take's choices, and grows the line again.
+- A take is "On the sheet" just while the sheet has its very line and choices.
+- A take that can't be read, or whose line repeats a point or crosses itself, is damaged. It keeps its number and its place among the twelve, and can only be removed.
+- A comparison zooms and pans both takes together, lists just the choices that differ, and changes nothing.
 
 ## The code
 
