@@ -1,0 +1,41 @@
+// A take, and the text in which it's stored.
+import json { Json }
+import ../choices { Choices }
+import ../line/crossings { Plot }
+import ../line/geometry { Point }
+import ../line/tour { Tour }
+
+// A finished line, with the choices that it grew from, and its length before it was untangled.
+pub data Take { choices: Choices, plot: Plot, first_length: Int }
+  where plot.tour.length <= first_length
+
+// Whether it has these choices, and its pen makes the same stops as this line's, in the same order.
+pub fn Take.is_same_as(self, choices: Choices, plot: Plot) -> Bool {
+  claim result == (@choices == choices and @plot.tour.stops() == plot.tour.stops())
+
+  @choices == choices and @plot.tour.stops() == plot.tour.stops()
+}
+
+// The points are kept in the portrait's own order, which settles ties when a line grows again.
+data Stored { choices: Choices, points: List<Point>, order: List<Int>, first_length: Int }
+Stored is Json { is_saved = true }
+
+fn Stored.of(kept: Take) -> Stored {
+  Stored {
+    choices: kept.choices,
+    points: kept.plot.tour.points,
+    order: kept.plot.tour.order,
+    first_length: kept.first_length,
+  }
+}
+
+pub fn Take.text(self) -> Text { json.encode(Stored.of(self)) }
+
+// Returns none if the text is damaged. Nothing in it is trusted, so its line has to pass the same
+// check as one that has just grown.
+pub fn Take.from_text(text: Str) -> Take? {
+  stored = try json.try_decode<Stored>(text)
+  plot = try Plot(try Tour(stored.points, stored.order))
+  if plot.tour.length > stored.first_length { return none }
+  Take { choices: stored.choices, plot, first_length: stored.first_length }
+}
