@@ -17,16 +17,18 @@ body {
   background: #191614;
 }
 
-/* The sitter is on the left, the easel in the middle and the plotter on the right. */
+/* The sitter is on the left, the easel in the middle, the plotter on the right and the shelf below. */
 .studio {
   display: grid;
   grid-template:
     "header easel plotter" auto
-    "sitter easel plotter" 1fr / 19.5rem minmax(0, auto) 19.5rem;
+    "sitter easel plotter" 1fr
+    "shelf shelf shelf" auto / 19.5rem minmax(0, auto) 19.5rem;
   justify-content: space-evenly;
   gap: 14px 24px;
   min-height: 100dvh;
-  padding: 20px 24px;
+  /* A scroll bar takes its room from the margins, and not from the sheet. */
+  padding: 20px calc(24px - (100vw - 100%) / 2);
   background: radial-gradient(ellipse at 50% 35%, #322a23, #191614 70%);
 }
 
@@ -103,7 +105,8 @@ h1 {
     grid-template:
       "header easel" auto
       "sitter easel" auto
-      "plotter easel" 1fr / 19.5rem minmax(0, auto);
+      "plotter easel" 1fr
+      "shelf shelf" auto / 19.5rem minmax(0, auto);
   }
 
   .easel {
@@ -115,7 +118,7 @@ h1 {
 
 @media (max-width: 720px) {
   .studio {
-    grid-template: "header" "easel" "sitter" "plotter" / minmax(0, 1fr);
+    grid-template: "header" "easel" "sitter" "plotter" "shelf" / minmax(0, 1fr);
     gap: 20px;
     padding: 16px;
   }

@@ -10,6 +10,7 @@ import ./views/line_panel { LinePanel }
 import ./views/plotter_panel { PlotterPanel }
 import ./views/progress { Progress }
 import ./views/sheet { Sheet }
+import ./views/shelf_panel { ShelfPanel }
 import ./views/stage { Stage }
 
 // All that can be downloaded is the finished line, as `save` claims.
@@ -47,6 +48,7 @@ view Page() {
       <LinePanel/>
       <PlotterPanel/>
     </div>
+    <ShelfPanel/>
     <toasts.ToastList/>
   </main>
 }

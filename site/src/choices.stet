@@ -22,3 +22,7 @@ pub table Smile | label: Str | mouth: Mouth {
   amazed        | "Amazed"   | Mouth { smile: 20, open: 100 }
   glum          | "Glum"     | Mouth { smile: -75 }
 }
+
+pub fn smile_name(mouth: Mouth) -> Text {
+  Smile.all.first_where(smile => smile.mouth == mouth)?.label else "Custom"
+}

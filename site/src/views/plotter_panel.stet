@@ -4,6 +4,7 @@ import ../easel
 import ../plotter/machine { Paper }
 import ../plotter/timing { in_words, meters }
 import ../plotting { adjust }
+import ./shelf_panel { KeepButton }
 import ./slider { Slider }
 
 const unknown = "…"
@@ -90,6 +91,7 @@ view Actions() {
       "Save as SVG"
     </button>
   </div>
+  <KeepButton/>
   <p class="hint plotter-note">
     if plotting.pen_seconds is some(seconds) {
       "This much would take {in_words(seconds)}."

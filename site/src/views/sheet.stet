@@ -12,6 +12,7 @@ import ./frost { Place }
 
 // The bare paper round the drawing, in the sheet's units.
 const margin = 200
+pub const paper_box = "{-margin} {-margin} {sheet_width + 2 * margin} {sheet_height + 2 * margin}"
 
 pub view Sheet() {
   live stage = easel.picture.stage
@@ -20,7 +21,7 @@ pub view Sheet() {
   <div class="sheet" id="sheet">
     <Zoomable label="The sheet">
       <svg
-        viewBox="{-margin} {-margin} {sheet_width + 2 * margin} {sheet_height + 2 * margin}"
+        viewBox={paper_box}
         role="img"
         aria-label="The portrait"
         class.circling={frost.is_circling}

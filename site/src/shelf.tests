@@ -1,0 +1,131 @@
+import test_tabs { BrowserTab, css, open_tab, wait }
+import ./shelves {
+  choose_and_keep, click_keep, newest_toast, open_with_three_takes, picture_of, stock, take_figures,
+  titles, wait_for_shelf,
+}
+import ./takes/examples { triangle }
+import ./visits { open_sketch, open_with_only, path_of, wait_for_line }
+
+with test_tabs
+
+const three_takes: List<Text> = [
+  "Warm, Portrait 16,047 points",
+  "Wry, Portrait 15,988 points",
+  "Beaming, Portrait 16,191 points",
+]
+
+const not_kept = "This take couldn't be kept, since the browser wouldn't store it."
+
+test "the shelf starts empty, and a take can be kept just when the line can be saved" {
+  set_time_limit(120s)
+  tab = open_sketch()
+  expect tab.is_disabled("Keep this take")
+  always(
+    () => tab.is_disabled("Keep this take") == tab.is_disabled("Save as SVG"),
+    () => {
+      wait_for_line(tab)
+      tab.type("Curve", "59")
+      wait_for_line(tab)
+    },
+  )
+
+  expect titles(tab).is_empty() and tab.has_text(css(".shelf-note"), "There are no takes yet.")
+  click_keep(tab)
+  expect newest_toast(tab) == "Kept as Take 1."
+    and take_figures(tab)[0].starts_with("Custom, Sketch")
+  expect picture_of(tab, 1) == path_of(tab, ".line")
+}
+
+test "three smiles are kept in order, and keeping the last again adds nothing" {
+  set_time_limit(240s)
+  tab = open_with_three_takes()
+  click_keep(tab)
+  expect newest_toast(tab) == "This line is on the shelf already, as Take 3."
+  expect titles(tab) == ["Take 1", "Take 2", "Take 3"] and take_figures(tab) == three_takes
+}
+
+test "a take that can't be stored isn't left on the shelf, and the page says so each time" {
+  set_time_limit(240s)
+  tab = open_with_three_takes()
+  tab.set_storage_full(true)
+  choose_and_keep(tab, "Calm")
+  expect newest_toast(tab) == not_kept and take_figures(tab) == three_takes
+  wait(10s)
+  expect newest_toast(tab) == ""
+  click_keep(tab)
+  expect newest_toast(tab) == not_kept
+  tab.set_storage_full(false)
+  tab.reload()
+  wait_for_shelf(tab)
+  expect take_figures(tab) == three_takes
+}
+
+test "a thirteenth take is refused each time, and the twelve are as they were" {
+  set_time_limit(120s)
+  tab = open_sketch()
+  stock(tab, List.filled_by(11, i => triangle(i)))
+  choose_and_keep(tab, "Calm")
+  expect titles(tab) == List.filled_by(12, i => "Take {i + 1}")
+  before = List.filled_by(12, i => picture_of(tab, i + 1))
+  tab.click("Glum")
+  wait_for_line(tab)
+  for _ in 0..2 {
+    wait(10s)
+    click_keep(tab)
+    expect newest_toast(tab) == "The shelf is full, with 12 takes. Remove one first."
+  }
+
+  tab.reload()
+  wait_for_shelf(tab)
+  expect titles(tab).size == 12 and List.filled_by(12, i => picture_of(tab, i + 1)) == before
+}
+
+test "a take is the line that was there at the click, whatever comes straight after it" {
+  set_time_limit(120s)
+  tab = open_sketch()
+  wait_for_line(tab)
+  line = path_of(tab, ".line")
+  tab.double_click("Keep this take")
+  tab.click("Glum")
+  wait_for_shelf(tab)
+  expect take_figures(tab) == ["Warm, Sketch 5,947 points"] and picture_of(tab, 1) == line
+}
+
+// Opens a tab for each smile, with this many takes on the shelf, and has them all keep their lines.
+fn keep_together(smiles: [Str], on_shelf: Int) -> List<BrowserTab> {
+  first = open_with_only(triangle(0).plot.tour.points)
+  stock(first, List.filled_by(on_shelf - 1, i => triangle(i + 1)))
+
+  // A damaged take is read again before each keep, which holds up every tab in the middle of one.
+  first.store_file(key_for(on_shelf, "id"), "spoiled".bytes)
+  first.close()
+  tabs = smiles.map(_ => open_tab("/"))
+  for i, tab in tabs { tab.click(smiles[i]) }
+  for tab in tabs { wait_for_line(tab) }
+  for tab in tabs { tab.click("Keep this take") }
+  wait_for_shelf(tabs[0])
+  tabs
+}
+
+test "tabs that keep at the same moment lose no take, and share no number" {
+  set_time_limit(240s)
+  for tab in keep_together(["Calm", "Wry", "Glum"], 1) {
+    expect titles(tab) == ["Take 1", "Take 2", "Take 3", "Take 4"]
+    expect take_figures(tab).map(it => it.first_bytes(3)) == ["Cal", "Wry", "Glu"]
+  }
+}
+
+test "only one of two tabs gets the last place" {
+  set_time_limit(240s)
+  tabs = keep_together(["Calm", "Wry"], 11)
+  expect tabs.all(tab => titles(tab).size == 12)
+  expect tabs.map(newest_toast)
+    == ["Kept as Take 12.", "The shelf is full, with 12 takes. Remove one first."]
+}
+
+test "a line that two tabs keep at the same moment is kept once" {
+  set_time_limit(240s)
+  tabs = keep_together(["Calm", "Calm"], 1)
+  expect tabs.map(newest_toast)
+    == ["Kept as Take 2.", "This line is on the shelf already, as Take 2."]
+}
