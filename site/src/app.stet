@@ -23,6 +23,9 @@ claim never uses portrait.Portrait.new except [easel.reopened]
 claim never uses portrait.Portrait.freeze except [studio.freeze]
 claim never uses portrait.Portrait.thaw except [studio.thaw]
 
+// A take's line never goes on the sheet without its choices.
+claim never uses portrait.Portrait.open except [studio.open]
+
 // All that's kept is the portrait as it stands, as `keep` claims.
 claim never uses memory.keep except [studio.keep]
 

@@ -6,12 +6,14 @@ import ./line/scatter { Gap }
 import ./line/stipple { Area, Stipple, are_distinct, held_still, with_area }
 import ./line/tones { Tones }
 import ./memory
+import ./takes/taken { Take }
 
 pub var picture = reopened(memory.kept.frost)
 
 // What was frozen at the last freeze or thaw. It catches a change that goes round the claims below.
-var last_frost = Frost.of(@picture.stipple)
-tested claim @last_frost == Frost.of(@picture.stipple)
+pub var last_frost = Frost.of(@picture.stipple)
+tested claim @last_frost.areas == @picture.stipple.areas
+  and Set.of(@last_frost.points) == Set.of(@picture.stipple.frozen_points())
 
 fn reopened(frost: Frost) -> Portrait {
   claim if are_distinct(frost.areas) { frost.matches(result.stipple) }
@@ -33,6 +35,20 @@ pub fn grow(tones: Tones) {
   claim keeps_frozen(old @picture.stipple, @picture.stipple)
 
   @picture.grow(tones)
+}
+
+// Returns false, and changes nothing, if the take needs a thaw.
+pub fn open(kept: Take) -> Bool {
+  spec before = old @picture.stipple
+  claim keeps_frozen(before, @picture.stipple)
+  claim result == held_still(before.areas, before.points, kept.plot.tour.points)
+  claim if result {
+    @picture.stage == :finished(kept.plot, kept.first_length)
+  } else {
+    identical(@picture, old @picture)
+  }
+
+  @picture.open(kept.plot, kept.first_length)
 }
 
 pub fn freeze(area: Area) {

@@ -27,6 +27,8 @@ pub fn toggle_playback() {
   @played = if @played is none { 0.0 } else { none }
 }
 
+pub fn stop_playback() { @played = none }
+
 task play_back {
   run while @played is not none
 

@@ -6,6 +6,7 @@ import storage
 import worker
 import widgets/toasts
 import ./easel
+import ./plotting
 import ./studio
 import ./takes/shelving { Entry, key_for, key_prefix, most_takes, number_in, verdict_on }
 import ./takes/taken { Take }
@@ -94,4 +95,17 @@ fn store(offered: Take) {
 
 fn say_not_kept() {
   toasts.show("This take couldn't be kept, since the browser wouldn't store it.", kind: :error)
+}
+
+pub fn open(entry: Entry) {
+  kept = entry.kept else return
+  if not studio.open(kept) {
+    return toasts.show(
+      "Take {entry.number} has other points where the sheet is frozen. Thaw first.",
+      kind: :warning,
+    )
+  }
+
+  plotting.stop_playback()
+  Window.scroll_into_view("sheet")
 }

@@ -1,6 +1,6 @@
 import test_tabs { BrowserTab, css, open_tab, wait }
 import ./shelves {
-  choose_and_keep, click_keep, newest_toast, open_with_three_takes, picture_of, stock, take_figures,
+  marked, choose_and_keep, click_keep, newest_toast, open_with_three_takes, picture_of, stock, take_figures,
   titles, wait_for_shelf,
 }
 import ./takes/examples { triangle }
@@ -42,6 +42,7 @@ test "three smiles are kept in order, and keeping the last again adds nothing" {
   click_keep(tab)
   expect newest_toast(tab) == "This line is on the shelf already, as Take 3."
   expect titles(tab) == ["Take 1", "Take 2", "Take 3"] and take_figures(tab) == three_takes
+  expect marked(tab, "On the sheet") == ["Take 3"] and marked(tab, "Needs a thaw").is_empty()
 }
 
 test "a take that can't be stored isn't left on the shelf, and the page says so each time" {

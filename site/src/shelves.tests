@@ -50,3 +50,8 @@ pub fn picture_of(tab: BrowserTab, number: Int) -> Text {
 pub fn newest_toast(tab: BrowserTab) -> Text {
   (tab.texts(css(".toast")).first() else "").replace(" ×", "")
 }
+
+// The heading of each take that has this mark.
+pub fn marked(tab: BrowserTab, mark: Str) -> List<Text> {
+  tab.texts(css(".take .title")).filter_map(title => title.strip_suffix(" {mark}").map(it => copy it))
+}

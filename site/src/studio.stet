@@ -6,6 +6,7 @@ import ./face/sculpture { eye_areas, sculpt }
 import ./frozen { Frost }
 import ./line/stipple { Area }
 import ./memory { Work }
+import ./takes/taken { Take }
 
 // While a slider is still moving, the sheet shows only the scatter, which is quick to make.
 const settling_time = 200ms
@@ -31,6 +32,24 @@ pub fn choose(change: fn(edit Choices)) {
   @choices = changed
   keep()
   regrow()
+}
+
+// The take's line is finished, so any growing stops. Returns false if the take needs a thaw.
+pub fn open(kept: Take) -> Bool {
+  claim if result {
+    @choices == kept.choices
+      and easel.picture.stage == :finished(kept.plot, kept.first_length)
+      and memory.keep called
+  } else {
+    @choices == old @choices
+      and identical(easel.picture, old easel.picture)
+      and memory.keep never called
+  }
+
+  if not easel.open(kept) { return false }
+  @choices = kept.choices
+  keep()
+  true
 }
 
 pub fn freeze(areas: [Area]) {

@@ -1,5 +1,6 @@
 // Finds where a line crosses itself, and lets only a line with no crossings become a Plot.
 import ./geometry { Stroke, share_a_place }
+import ./stipple { are_distinct }
 import ./tour { Tour }
 
 // Two strokes that meet, named by the places that they leave.
@@ -127,6 +128,11 @@ pub proof fn ink_is_never_crossed(
   if b.to == a.from and (on_late < whole or on_early > 0) {
     geometry.sharing_more_is_retracing(b, a, on_late, on_early, whole)
   }
+}
+
+// Nor does it come to any point twice, since the strokes that leave there would meet.
+pub proof fn repeats_no_point(plot: Plot) {
+  claim are_distinct(plot.tour.points)
 }
 
 // Returns none while any crossing remains, or if there are too few points for a loop.

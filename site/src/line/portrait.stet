@@ -47,8 +47,9 @@ pub type Portrait {
     :unjoinable => are_in_a_row(@stipple.points)
     :knotted(tangle) => tangle.is_up_to_date() and not is_untangled(tangle.tour)
   }
-  // While there's a line, at any stage, it stays just as it is or gets shorter.
-  claim every method {
+  // While there's a line, at any stage, it stays just as it is or gets shorter, unless another
+  // is opened in its place.
+  claim every method except [open] {
     if line_in(old @stage) is some(before) and line_in(@stage) is some(after) {
       is_same_or_shorter(after, before)
     }
@@ -98,6 +99,18 @@ pub fn Portrait.regrow(edit self, tones: Tones, gap: Gap) {
   @stipple.replace_free(scatter(tones, gap))
   @stage = :spacing(0)
   @retries_left = most_retries
+}
+
+// Puts a finished line in place of whatever there is, if it has just the points that are frozen.
+pub fn Portrait.open(edit self, plot: Plot, first_length: Int) -> Bool {
+  proved require plot.tour.length <= first_length
+  claim result == held_still(old @stipple.areas, old @stipple.points, plot.tour.points)
+  claim if result { @stage == :finished(plot, first_length) } else { identical(self, old self) }
+
+  proof crossings.repeats_no_point(plot)
+  if not @stipple.replace_all(plot.tour.points) { return false }
+  @stage = :finished(plot, first_length)
+  true
 }
 
 // Points that are frozen before they've been spaced would stay uneven for good.

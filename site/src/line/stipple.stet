@@ -47,6 +47,21 @@ pub spec fn held_still(areas: [Area], before: [Point], after: [Point]) -> Bool {
     }
 }
 
+pub fn is_held_still(areas: [Area], before: [Point], after: [Point]) -> Bool {
+  claim result == held_still(areas, before, after)
+
+  has_all_frozen(after, before, areas) and has_all_frozen(before, after, areas)
+}
+
+fn has_all_frozen(points: [Point], wanted: [Point], areas: [Area]) -> Bool {
+  claim result == every point in wanted {
+    if is_frozen(point, areas) { points.has(point) }
+  }
+
+  spots = Set.of(points.filter(point => is_frozen(point, areas)).map(spot))
+  wanted.all(point => not is_frozen(point, areas) or spots.has(spot(point)))
+}
+
 // A new area goes last, and one that's there already isn't added twice.
 pub spec fn with_area(areas: [Area], area: Area) -> [Area] {
   if areas.has(area) { areas } else { areas + [area] }
@@ -90,6 +105,17 @@ pub fn Stipple.replace_free(edit self, scattered: [Point]) {
 
   free = scattered.filter(point => not is_frozen(point, @areas))
   @points = without_repeats(@frozen_points() + free)
+}
+
+// Replaces all the points, unless that would move, add or remove one in a frozen area.
+pub fn Stipple.replace_all(edit self, points: [Point]) -> Bool {
+  proved require are_distinct(points)
+  claim result == held_still(old @areas, old @points, points)
+  claim if result { @points == points } else { identical(self, old self) }
+
+  if not is_held_still(@areas, @points, points) { return false }
+  @points = points
+  true
 }
 
 fn without_repeats(points: [Point]) -> List<Point> {

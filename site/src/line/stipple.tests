@@ -1,3 +1,4 @@
+import random
 import ./samples { points_at }
 
 const eye = Area { center: Point { x: 500, y: 500 }, radius: 100 }
@@ -38,4 +39,27 @@ test "a point stays frozen until every area that holds it is thawed" {
   expect stipple.areas.size == 2
   stipple.thaw(eye)
   expect stipple.frozen_points() == points_at([(500, 510)])
+}
+
+test "all the points are replaced just if a slow count finds the same ones frozen" (seed: u16) {
+  area = Area { center: Point { x: 0, y: 0 }, radius: 100 }
+
+  // Of this grid's nine points, five are frozen, and two of those are on the very edge.
+  grid = points_at([
+    (0, 0), (60, 0), (0, 60), (60, 80), (0, 100), (61, 80), (0, 101), (90, 90), (300, 0),
+  ])
+  var rng = random.new(seed), stipple = Stipple()
+  var before = List<Point>(), after = List<Point>(), is_same = true
+  for i, point in grid {
+    was_there = rng.below(2) == 0
+    is_there = was_there != (rng.below(6) == 0)
+    if was_there { before.push(point) }
+    if is_there { after.insert(0, point) }
+    if i < 5 and was_there != is_there { is_same = false }
+  }
+
+  stipple.replace_free(before)
+  stipple.freeze(area)
+  expect stipple.replace_all(after) == is_same
+  expect stipple.points == if is_same { after } else { before }
 }

@@ -1,8 +1,10 @@
 // A take, and the text in which it's stored.
 import json { Json }
 import ../choices { Choices }
+import ../frozen { Frost }
 import ../line/crossings { Plot }
 import ../line/geometry { Point }
+import ../line/stipple { held_still, is_held_still }
 import ../line/tour { Tour }
 
 // A finished line, with the choices that it grew from, and its length before it was untangled.
@@ -14,6 +16,13 @@ pub fn Take.is_same_as(self, choices: Choices, plot: Plot) -> Bool {
   claim result == (@choices == choices and @plot.tour.stops() == plot.tour.stops())
 
   @choices == choices and @plot.tour.stops() == plot.tour.stops()
+}
+
+// Whether opening it would move, add or remove a point in one of these frozen areas.
+pub fn Take.needs_a_thaw(self, frost: Frost) -> Bool {
+  claim result == not held_still(frost.areas, frost.points, @plot.tour.points)
+
+  not is_held_still(frost.areas, frost.points, @plot.tour.points)
 }
 
 // The points are kept in the portrait's own order, which settles ties when a line grows again.

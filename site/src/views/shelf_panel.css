@@ -19,6 +19,23 @@
   margin: 0;
 }
 
+.title,
+.buttons {
+  display: flex;
+  flex-wrap: wrap;
+  align-items: center;
+  gap: 6px;
+}
+
+.title {
+  justify-content: space-between;
+  min-height: 1.6rem;
+}
+
+.buttons {
+  margin-top: auto;
+}
+
 h3 {
   margin: 0;
   font-size: 1rem;

@@ -3,7 +3,7 @@ import icons { Icon }
 import ../easel
 import ../shelf
 import ../takes/shelving { Entry, most_takes }
-import ./take_parts { Drawing, TakeFigures }
+import ./take_parts { Drawing, Marks, OpenButton, TakeFigures }
 
 // The small pictures don't follow the pen's width, so that its slider needn't draw them again.
 const small_line_width = 14.0
@@ -46,7 +46,10 @@ pub view ShelfPanel() {
 
 view Card(entry: Entry) {
   <li class="take">
-    <h3>"Take {entry.number}"</h3>
+    <div class="title">
+      <h3>"Take {entry.number}"</h3>
+      if entry.kept is some(kept) { <Marks kept={kept}/> }
+    </div>
     if entry.kept is some(kept) {
       <div class="small-picture">
         <Drawing kept={kept} label="Take {entry.number}'s line" line_width={small_line_width}/>
@@ -56,5 +59,6 @@ view Card(entry: Entry) {
       <div class="small-picture damaged"><Icon name={icons.image_off}/>"Damaged"</div>
       <p class="hint">"What was stored for this take is spoiled, so it can only be removed."</p>
     }
+    <div class="buttons">if entry.kept is not none { <OpenButton entry={entry}/> }</div>
   </li>
 }

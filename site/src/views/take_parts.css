@@ -10,3 +10,8 @@
 p {
   margin: 0;
 }
+
+.icy {
+  background: rgb(43 143 208 / 0.22);
+  color: #cdebff;
+}

@@ -1,6 +1,10 @@
-// A take's picture and its figures.
+// A take's picture, its figures, its marks and the button that opens it.
 import ../choices { smile_name }
+import ../easel
 import ../line/path_data { closed_line }
+import ../shelf
+import ../studio
+import ../takes/shelving { Entry }
 import ../takes/taken { Take }
 import ./sheet { paper_box }
 
@@ -17,4 +21,16 @@ pub view TakeFigures(kept: Take) {
     <p>"{smile_name(kept.choices.face.mouth)}, {kept.choices.detail.label}"</p>
     <p class="hint">"{kept.plot.tour.size().with_commas()} points"</p>
   </div>
+}
+
+pub view Marks(kept: Take) {
+  live is_on_sheet = easel.picture.plot() is some(plot) and kept.is_same_as(studio.choices, plot)
+  live needs_a_thaw = kept.needs_a_thaw(easel.last_frost)
+
+  if @is_on_sheet { <span class="badge primary">"On the sheet"</span> }
+  if @needs_a_thaw { <span class="badge icy">"Needs a thaw"</span> }
+}
+
+pub view OpenButton(entry: Entry) {
+  <button aria-label="Open Take {entry.number}" on.click={shelf.open(entry)}>"Open"</button>
 }
