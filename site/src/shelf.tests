@@ -1,7 +1,7 @@
 import test_tabs { BrowserTab, css, open_tab, wait }
 import ./shelves {
-  marked, choose_and_keep, click_keep, newest_toast, open_with_three_takes, picture_of, stock, take_figures,
-  titles, wait_for_shelf,
+  marked, choose_and_keep, click_keep, newest_toast, open_with_three_takes, picture_of, stock,
+  take_figures, titles, wait_for_shelf,
 }
 import ./takes/examples { triangle }
 import ./visits { open_sketch, open_with_only, path_of, wait_for_line }
@@ -9,9 +9,9 @@ import ./visits { open_sketch, open_with_only, path_of, wait_for_line }
 with test_tabs
 
 const three_takes: List<Text> = [
-  "Warm, Portrait 16,047 points",
-  "Wry, Portrait 15,988 points",
-  "Beaming, Portrait 16,191 points",
+  "Warm, Portrait 16,047 points, 12 min 54 s",
+  "Wry, Portrait 15,988 points, 12 min 58 s",
+  "Beaming, Portrait 16,191 points, 13 min 2 s",
 ]
 
 const not_kept = "This take couldn't be kept, since the browser wouldn't store it."
@@ -89,7 +89,8 @@ test "a take is the line that was there at the click, whatever comes straight af
   tab.double_click("Keep this take")
   tab.click("Glum")
   wait_for_shelf(tab)
-  expect take_figures(tab) == ["Warm, Sketch 5,947 points"] and picture_of(tab, 1) == line
+  expect take_figures(tab) == ["Warm, Sketch 5,947 points, 6 min 32 s"]
+    and picture_of(tab, 1) == line
 }
 
 // Opens a tab for each smile, with this many takes on the shelf, and has them all keep their lines.

@@ -7,7 +7,7 @@ import ../plotting { adjust }
 import ./shelf_panel { KeepButton }
 import ./slider { Slider }
 
-const unknown = "…"
+pub const unknown = "…"
 
 pub view PlotterPanel() {
   <section class="panel" aria-labelledby="plotter-title">

@@ -54,7 +54,7 @@ view Card(entry: Entry) {
       <div class="small-picture">
         <Drawing kept={kept} label="Take {entry.number}'s line" line_width={small_line_width}/>
       </div>
-      <TakeFigures kept={kept}/>
+      <TakeFigures entry_key={entry.key} kept={kept}/>
     } else {
       <div class="small-picture damaged"><Icon name={icons.image_off}/>"Damaged"</div>
       <p class="hint">"What was stored for this take is spoiled, so it can only be removed."</p>

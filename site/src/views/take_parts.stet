@@ -2,10 +2,13 @@
 import ../choices { smile_name }
 import ../easel
 import ../line/path_data { closed_line }
+import ../plotter/timing { in_words }
 import ../shelf
+import ../shelf_times { seconds_for }
 import ../studio
 import ../takes/shelving { Entry }
 import ../takes/taken { Take }
+import ./plotter_panel { unknown }
 import ./sheet { paper_box }
 
 pub view Drawing(kept: Take, label: Str, line_width: F64) {
@@ -16,10 +19,12 @@ pub view Drawing(kept: Take, label: Str, line_width: F64) {
   </svg>
 }
 
-pub view TakeFigures(kept: Take) {
+pub view TakeFigures(entry_key: Str, kept: Take) {
+  live time = seconds_for(entry_key).map(seconds => in_words(seconds))
+
   <div class="take-figures">
     <p>"{smile_name(kept.choices.face.mouth)}, {kept.choices.detail.label}"</p>
-    <p class="hint">"{kept.plot.tour.size().with_commas()} points"</p>
+    <p class="hint">"{kept.plot.tour.size().with_commas()} points, {@time else unknown}"</p>
   </div>
 }
 
