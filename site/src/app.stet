@@ -1,3 +1,4 @@
+import widgets/dialog
 import widgets/toasts
 import ./easel
 import ./line/portrait
@@ -52,6 +53,7 @@ view Page() {
       <PlotterPanel/>
     </div>
     <ShelfPanel/>
+    <dialog.ConfirmDialog/>
     <toasts.ToastList/>
   </main>
 }

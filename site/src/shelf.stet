@@ -4,6 +4,7 @@ import browser
 import page
 import storage
 import worker
+import widgets/dialog
 import widgets/toasts
 import ./easel
 import ./plotting
@@ -17,7 +18,7 @@ pub type Reading = under_way | done | refused
 pub var entries = List<Entry>()
 pub var reading = Reading.under_way
 
-type Job = look | store(Take)
+type Job = look | store(Take) | erase(key: Text)
 
 // One job runs at a time, so an early look at the storage can't undo a later change.
 action run(job: Job) {
@@ -26,6 +27,7 @@ action run(job: Job) {
   match job {
     :look => await look()
     :store(offered) => await store_in_turn(offered)
+    :erase(key) => await erase(key)
   }
 }
 
@@ -108,4 +110,25 @@ pub fn open(entry: Entry) {
 
   plotting.stop_playback()
   Window.scroll_into_view("sheet")
+}
+
+pub action ask_to_remove(key: Text, number: Int) {
+  skip if running
+
+  is_sure = await dialog.confirm(
+    "Remove Take {number}?",
+    detail: "Its line may never grow the same way again. The sheet stays as it is.",
+    accept: "Remove",
+    is_destructive: true,
+  )
+
+  if is_sure { run(:erase(key)) }
+}
+
+fn erase(key: Str) {
+  if await Storage.set_file(key, none) {
+    @entries.retain(entry => entry.key != key)
+  } else {
+    toasts.show("That take couldn't be removed, since the browser refused.", kind: :error)
+  }
 }

@@ -1,10 +1,13 @@
+import json { Json }
 import test_tabs { BrowserTab, css, open_tab, wait }
+import ./choices { Choices }
+import ./line/geometry { Point }
 import ./shelves {
-  marked, choose_and_keep, click_keep, newest_toast, open_with_three_takes, picture_of, stock,
-  take_figures, titles, wait_for_shelf,
+  remove, marked, choose_and_keep, click_keep, newest_toast, open_with_three_takes, picture_of,
+  stock, take_figures, titles, wait_for_shelf,
 }
 import ./takes/examples { triangle }
-import ./visits { open_sketch, open_with_only, path_of, wait_for_line }
+import ./visits { figures, open_sketch, open_with_only, path_of, wait_for_line }
 
 with test_tabs
 
@@ -130,4 +133,108 @@ test "a line that two tabs keep at the same moment is kept once" {
   tabs = keep_together(["Calm", "Calm"], 1)
   expect tabs.map(newest_toast)
     == ["Kept as Take 2.", "This line is on the shelf already, as Take 2."]
+}
+
+test "two tabs share the shelf, and a take that one removes stays on the other's sheet" {
+  set_time_limit(480s)
+  tab = open_with_three_takes()
+  line = path_of(tab, ".line")
+  other = open_tab("/")
+  wait_for_shelf(other)
+  expect take_figures(other) == three_takes
+  other.click("Thaw the eyes")
+  other.click("Warm")
+  choose_and_keep(other, "Sketch")
+  for it in [tab, other] {
+    expect titles(it)[3] == "Take 4"
+    expect take_figures(it) == three_takes + ["Warm, Sketch 5,947 points, 6 min 32 s"]
+  }
+
+  remove(other, 3)
+  expect titles(tab) == ["Take 1", "Take 2", "Take 4"] and path_of(tab, ".line") == line
+  click_keep(tab)
+  expect titles(other) == ["Take 1", "Take 2", "Take 4", "Take 5"] and picture_of(other, 5) == line
+
+  for curve in 1..=8 {
+    other.type("Curve", "{curve}")
+    wait_for_line(other)
+    click_keep(other)
+  }
+
+  twelve = (titles(tab), take_figures(tab))
+  expect twelve.0.size == 12 and twelve.0.last() == "Take 13"
+  choose_and_keep(other, "Glum")
+  expect newest_toast(other).starts_with("The shelf is full")
+  for it in [tab, other] { expect (titles(it), take_figures(it)) == twelve }
+}
+
+test "Remove asks first, and leaves the sheet alone" {
+  set_time_limit(120s)
+  tab = open_tab("/")
+  stock(tab, [triangle(1), triangle(2)])
+  tab.click("Open Take 2")
+  before = (path_of(tab, ".line"), figures(tab))
+  tab.click("Remove Take 2")
+  expect tab.is_visible("Remove Take 2?")
+  tab.click("Cancel")
+  wait_for_shelf(tab)
+  expect titles(tab) == ["Take 1", "Take 2"]
+  remove(tab, 2)
+  expect titles(tab) == ["Take 1"] and (path_of(tab, ".line"), figures(tab)) == before
+  tab.reload()
+  wait_for_shelf(tab)
+  expect titles(tab) == ["Take 1"]
+}
+
+test "a late answer doesn't remove a newer take that has the same number" {
+  set_time_limit(120s)
+  (tab, other) = (open_with_only(triangle(0).plot.tour.points), open_tab("/"))
+  wait_for_line(other)
+  click_keep(other)
+  tab.click("Remove Take 1")
+  remove(other, 1)
+  choose_and_keep(other, "Glum")
+  tab.click(css("dialog button", text: "Remove"))
+  wait_for_shelf(tab)
+  for it in [tab, other] {
+    expect titles(it) == ["Take 1"] and take_figures(it)[0].starts_with("Glum")
+  }
+}
+
+test "a take whose line crosses itself is shown as damaged, and the others open as before" {
+  set_time_limit(480s)
+  tab = open_with_three_takes()
+  lines = [1, 3].map(number => picture_of(tab, number))
+  spoil(tab, 2)
+  tab.reload()
+  wait_for_shelf(tab)
+  expect titles(tab) == ["Take 1", "Take 2", "Take 3"]
+  expect tab.texts(css(".take:has(.damaged) :is(h3, button)")) == ["Take 2", "Remove"]
+  for i, number in [1, 3] {
+    tab.click("Open Take {number}")
+    expect path_of(tab, ".line") == lines[i]
+  }
+
+  remove(tab, 2)
+  expect titles(tab) == ["Take 1", "Take 3"]
+}
+
+data Spoiled is Json { choices: Choices, points: List<Point>, order: List<Int>, first_length: Int }
+
+// Swaps two of a stored line's stops, which leaves nothing wrong with it but its crossings.
+fn spoil(tab: BrowserTab, number: Int) {
+  key = tab.attribute(css(".take:nth-of-type({number})"), "data-key") else panic("there's no key")
+  file = tab.stored_file(key) else panic("that take isn't stored")
+  var stored = json.decode<Spoiled>(file.body)
+  stored.order.swap(100, 8000)
+  stored.first_length *= 2
+  tab.store_file(key, json.encode(stored).bytes)
+}
+
+test "a take that isn't even text is damaged too" {
+  set_time_limit(120s)
+  tab = open_tab("/")
+  tab.store_file(key_for(7, "id"), [0xff, 0xfe])
+  wait_for_shelf(tab)
+  expect titles(tab) == ["Take 7"] and tab.is_visible("Damaged")
 }

@@ -55,3 +55,9 @@ pub fn newest_toast(tab: BrowserTab) -> Text {
 pub fn marked(tab: BrowserTab, mark: Str) -> List<Text> {
   tab.texts(css(".take .title")).filter_map(title => title.strip_suffix(" {mark}").map(it => copy it))
 }
+
+pub fn remove(tab: BrowserTab, number: Int) {
+  tab.click("Remove Take {number}")
+  tab.click(css("dialog button", text: "Remove"))
+  wait_for_shelf(tab)
+}

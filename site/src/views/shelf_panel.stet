@@ -45,7 +45,7 @@ pub view ShelfPanel() {
 }
 
 view Card(entry: Entry) {
-  <li class="take">
+  <li class="take" data-key={entry.key}>
     <div class="title">
       <h3>"Take {entry.number}"</h3>
       if entry.kept is some(kept) { <Marks kept={kept}/> }
@@ -59,6 +59,15 @@ view Card(entry: Entry) {
       <div class="small-picture damaged"><Icon name={icons.image_off}/>"Damaged"</div>
       <p class="hint">"What was stored for this take is spoiled, so it can only be removed."</p>
     }
-    <div class="buttons">if entry.kept is not none { <OpenButton entry={entry}/> }</div>
+    <div class="buttons">
+      if entry.kept is not none { <OpenButton entry={entry}/> }
+      <button
+        class="ghost small"
+        aria-label="Remove Take {entry.number}"
+        on.click={shelf.ask_to_remove(entry.key, entry.number)}
+      >
+        "Remove"
+      </button>
+    </div>
   </li>
 }

@@ -37,5 +37,5 @@ pub view Marks(kept: Take) {
 }
 
 pub view OpenButton(entry: Entry) {
-  <button aria-label="Open Take {entry.number}" on.click={shelf.open(entry)}>"Open"</button>
+  <button class="small" aria-label="Open Take {entry.number}" on.click={shelf.open(entry)}>"Open"</button>
 }
