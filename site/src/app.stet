@@ -5,6 +5,7 @@ import ./line/portrait
 import ./memory
 import ./plotting
 import ./studio
+import ./views/comparison { Comparison }
 import ./views/controls { Controls }
 import ./views/frost
 import ./views/line_panel { LinePanel }
@@ -53,6 +54,7 @@ view Page() {
       <PlotterPanel/>
     </div>
     <ShelfPanel/>
+    <Comparison/>
     <dialog.ConfirmDialog/>
     <toasts.ToastList/>
   </main>

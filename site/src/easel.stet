@@ -12,6 +12,7 @@ pub var picture = reopened(memory.kept.frost)
 
 // What was frozen at the last freeze or thaw. It catches a change that goes round the claims below.
 pub var last_frost = Frost.of(@picture.stipple)
+
 tested claim @last_frost.areas == @picture.stipple.areas
   and Set.of(@last_frost.points) == Set.of(@picture.stipple.frozen_points())
 

@@ -99,17 +99,19 @@ fn say_not_kept() {
   toasts.show("This take couldn't be kept, since the browser wouldn't store it.", kind: :error)
 }
 
-pub fn open(entry: Entry) {
-  kept = entry.kept else return
+// Returns false if the take is damaged, or needs a thaw.
+pub fn open(entry: Entry) -> Bool {
+  kept = entry.kept else return false
   if not studio.open(kept) {
-    return toasts.show(
+    toasts.show(
       "Take {entry.number} has other points where the sheet is frozen. Thaw first.",
       kind: :warning,
     )
+    return false
   }
 
   plotting.stop_playback()
-  Window.scroll_into_view("sheet")
+  true
 }
 
 pub action ask_to_remove(key: Text, number: Int) {

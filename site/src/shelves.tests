@@ -1,8 +1,9 @@
 // What the shelf's tests share: ways to fill it, and to read it back from the screen.
 import test_tabs { BrowserTab, becomes_true, css, open_tab, wait }
+import ./takes/examples { triangle }
 import ./takes/shelving { key_for }
 import ./takes/taken { Take }
-import ./visits { wait_for_line }
+import ./visits { open_sketch, wait_for_line }
 
 // The shelf waits for the browser's storage, and for a worker.
 pub fn wait_for_shelf(tab: BrowserTab) {
@@ -39,6 +40,12 @@ pub fn stock(tab: BrowserTab, takes: [Take]) {
   wait_for_shelf(tab)
 }
 
+pub fn open_with_triangles(count: Int) -> BrowserTab {
+  tab = open_sketch()
+  stock(tab, List.filled_by(count, i => triangle(i + 1)))
+  tab
+}
+
 pub fn titles(tab: BrowserTab) -> List<Text> { tab.texts(css(".take h3")) }
 
 pub fn take_figures(tab: BrowserTab) -> List<Text> { tab.texts(css(".take .take-figures")) }
@@ -53,7 +60,8 @@ pub fn newest_toast(tab: BrowserTab) -> Text {
 
 // The heading of each take that has this mark.
 pub fn marked(tab: BrowserTab, mark: Str) -> List<Text> {
-  tab.texts(css(".take .title")).filter_map(title => title.strip_suffix(" {mark}").map(it => copy it))
+  tab.texts(css(".take .title"))
+    .filter_map(title => title.strip_suffix(" {mark}").map(it => copy it))
 }
 
 pub fn remove(tab: BrowserTab, number: Int) {

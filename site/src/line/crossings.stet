@@ -131,9 +131,7 @@ pub proof fn ink_is_never_crossed(
 }
 
 // Nor does it come to any point twice, since the strokes that leave there would meet.
-pub proof fn repeats_no_point(plot: Plot) {
-  claim are_distinct(plot.tour.points)
-}
+pub proof fn repeats_no_point(plot: Plot) { claim are_distinct(plot.tour.points) }
 
 // Returns none while any crossing remains, or if there are too few points for a loop.
 pub fn Plot.new(tour: Tour) -> Plot? {

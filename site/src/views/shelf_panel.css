@@ -13,6 +13,7 @@
 }
 
 .take {
+  position: relative;
   display: flex;
   flex-direction: column;
   gap: 6px;
@@ -33,7 +34,12 @@
 }
 
 .buttons {
+  gap: 4px;
   margin-top: auto;
+}
+
+.buttons :global(button) {
+  padding-inline: 7px;
 }
 
 h3 {

@@ -3,6 +3,7 @@ import icons { Icon }
 import ../easel
 import ../shelf
 import ../takes/shelving { Entry, most_takes }
+import ./comparison { CompareButton, PickingNote }
 import ./take_parts { Drawing, Marks, OpenButton, TakeFigures }
 
 // The small pictures don't follow the pen's width, so that its slider needn't draw them again.
@@ -33,8 +34,8 @@ pub view ShelfPanel() {
       match shelf.reading {
         :under_way => "Reading the shelf…"
         :refused => "The browser won't let this page read its shelf."
-        :done if shelf.entries.is_empty() =>
-          "There are no takes yet. Keep a finished line, and you can bring it back stroke for stroke."
+        :done
+          if shelf.entries.is_empty() => "There are no takes yet. Keep a finished line, and you can bring it back stroke for stroke."
         :done => "{shelf.entries.size} of {most_takes} takes."
       }
     </p>
@@ -59,8 +60,12 @@ view Card(entry: Entry) {
       <div class="small-picture damaged"><Icon name={icons.image_off}/>"Damaged"</div>
       <p class="hint">"What was stored for this take is spoiled, so it can only be removed."</p>
     }
+    <PickingNote entry={entry}/>
     <div class="buttons">
-      if entry.kept is not none { <OpenButton entry={entry}/> }
+      if entry.kept is not none {
+        <OpenButton entry={entry}/>
+        <CompareButton entry={entry}/>
+      }
       <button
         class="ghost small"
         aria-label="Remove Take {entry.number}"

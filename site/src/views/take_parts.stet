@@ -8,6 +8,7 @@ import ../shelf_times { seconds_for }
 import ../studio
 import ../takes/shelving { Entry }
 import ../takes/taken { Take }
+import ./comparison { stop_comparing }
 import ./plotter_panel { unknown }
 import ./sheet { paper_box }
 
@@ -36,6 +37,12 @@ pub view Marks(kept: Take) {
   if @needs_a_thaw { <span class="badge icy">"Needs a thaw"</span> }
 }
 
+fn open(entry: Entry) {
+  if not shelf.open(entry) { return }
+  stop_comparing()
+  Window.scroll_into_view("sheet")
+}
+
 pub view OpenButton(entry: Entry) {
-  <button class="small" aria-label="Open Take {entry.number}" on.click={shelf.open(entry)}>"Open"</button>
+  <button class="small" aria-label="Open Take {entry.number}" on.click={open(entry)}>"Open"</button>
 }
