@@ -4,6 +4,7 @@ import ./easel
 import ./line/portrait
 import ./memory
 import ./plotting
+import ./shelf
 import ./studio
 import ./views/comparison { Comparison }
 import ./views/controls { Controls }
@@ -26,10 +27,14 @@ claim never uses portrait.Portrait.freeze except [studio.freeze]
 claim never uses portrait.Portrait.thaw except [studio.thaw]
 
 // A take's line never goes on the sheet without its choices.
-claim never uses portrait.Portrait.open except [studio.open]
+claim never uses portrait.Portrait.open except [studio.put_on_sheet]
 
 // All that's kept is the portrait as it stands, as `keep` claims.
 claim never uses memory.keep except [studio.keep]
+
+// Only these write to the shelf, and a take goes only once she has said yes.
+claim never uses Storage.set_file except [shelf.store_in_turn, shelf.erase]
+claim before shelf.erase(_) { dialog.confirm returned true }
 
 // Nothing is thawed but from the panel that has the buttons for it.
 claim never uses studio.thaw except [frost.Panel]

@@ -79,6 +79,14 @@ fn store_in_turn(offered: Take) {
 }
 
 fn store(offered: Take) {
+  claim Storage.set_file.calls.size <= 1
+  claim before Storage.set_file(key, file) {
+    file is not none
+      and last verdict_on(offered) returned :added(number)
+      and last key_for(number, _) returned made
+      and made == key
+  }
+
   await look()
   if @reading == :refused { return say_not_kept() }
   match verdict_on(offered, @entries) {

@@ -36,19 +36,23 @@ pub fn choose(change: fn(edit Choices)) {
 
 // The take's line is finished, so any growing stops. Returns false if the take needs a thaw.
 pub fn open(kept: Take) -> Bool {
+  claim after put_on_sheet returned true { memory.keep called }
+
+  if not put_on_sheet(kept) { return false }
+  keep()
+  true
+}
+
+fn put_on_sheet(kept: Take) -> Bool {
+  claim @choices == if result { kept.choices } else { old @choices }
   claim if result {
-    @choices == kept.choices
-      and easel.picture.stage == :finished(kept.plot, kept.first_length)
-      and memory.keep called
-  } else {
-    @choices == old @choices
-      and identical(easel.picture, old easel.picture)
-      and memory.keep never called
+    easel.picture.stage == :finished(kept.plot, kept.first_length)
   }
+
+  claim if not result { identical(easel.picture, old easel.picture) }
 
   if not easel.open(kept) { return false }
   @choices = kept.choices
-  keep()
   true
 }
 

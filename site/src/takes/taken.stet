@@ -4,7 +4,7 @@ import ../choices { Choices }
 import ../frozen { Frost }
 import ../line/crossings { Plot }
 import ../line/geometry { Point }
-import ../line/stipple { held_still, is_held_still }
+import ../line/stipple { Stipple, held_still, is_held_still }
 import ../line/tour { Tour }
 
 // A finished line, with the choices that it grew from, and its length before it was untangled.
@@ -13,8 +13,6 @@ pub data Take { choices: Choices, plot: Plot, first_length: Int }
 
 // Whether it has these choices, and its pen makes the same stops as this line's, in the same order.
 pub fn Take.is_same_as(self, choices: Choices, plot: Plot) -> Bool {
-  claim result == (@choices == choices and @plot.tour.stops() == plot.tour.stops())
-
   @choices == choices and @plot.tour.stops() == plot.tour.stops()
 }
 
@@ -42,9 +40,28 @@ pub fn Take.text(self) -> Text { json.encode(Stored.of(self)) }
 
 // Returns none if the text is damaged. Nothing in it is trusted, so its line has to pass the same
 // check as one that has just grown.
-pub fn Take.from_text(text: Str) -> Take? {
-  stored = try json.try_decode<Stored>(text)
-  plot = try Plot(try Tour(stored.points, stored.order))
-  if plot.tour.length > stored.first_length { return none }
-  Take { choices: stored.choices, plot, first_length: stored.first_length }
+pub fn Take.from_text(text: Str) -> Take? { (try json.try_decode<Stored>(text)).checked() }
+
+fn Stored.checked(self) -> Take? {
+  claim if result is some(kept) { Stored.of(kept) == self }
+
+  plot = try Plot(try Tour(@points, @order))
+  if plot.tour.length > @first_length { return none }
+  Take { choices: @choices, plot, first_length: @first_length }
+}
+
+// A take's text never reads back as other choices, other points or another order.
+pub proof fn reads_back(kept: Take) {
+  claim if Take.from_text(kept.text()) returns found and found is some(again) {
+    again.choices == kept.choices
+      and again.plot.tour.points == kept.plot.tour.points
+      and again.plot.tour.order == kept.plot.tour.order
+  }
+}
+
+// The mark on the shelf goes by the frozen points alone, and agrees with what opening would find.
+pub proof fn mark_is_true(kept: Take, frost: Frost, stipple: Stipple) {
+  require frost.matches(stipple)
+  claim kept.needs_a_thaw(frost)
+    == not held_still(stipple.areas, stipple.points, kept.plot.tour.points)
 }
