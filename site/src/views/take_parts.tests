@@ -1,11 +1,15 @@
 // Opening a take, and the marks that say what that would do.
+import random
 import test_tabs { BrowserTab, css, open_tab, role, wait }
 import ../choices { Choices }
 import ../face/sitting { Face, Lamp, Pose }
-import ../shelves { marked, newest_toast, open_with_three_takes, picture_of, stock }
+import ../shelves {
+  click_keep, wait_for_shelf, marked, newest_toast, open_with_three_takes, picture_of, stock,
+}
 import ../takes/examples { triangle }
 import ../visits {
-  figures, frozen_points, line_points, note, path_of, status, wait_for_line, wait_until,
+  figures, frozen_among, frozen_points, open_sketch, points_in, line_points, note, path_of, status,
+  wait_for_line, wait_until,
 }
 
 with test_tabs
@@ -148,4 +152,54 @@ test "a take that has the frozen points and one more, or one fewer, needs a thaw
     expect_a_refusal(tab, 3 - opened)
     tab.click("Thaw everything")
   }
+}
+
+type Step = smile | eyes | circle | thaw | paper | reload
+
+test "whatever was done since, a take opens as it was kept, or else it would move a frozen point" {
+  set_time_limit(480s)
+  var rng = random.new(each(0..2)), lines = List<Text>(), refused_count = 0
+  tab = open_sketch()
+  for button in ["Warm", "Beaming", "Freeze the eyes", "Wry"] {
+    tab.click(button)
+    if button == "Freeze the eyes" { continue }
+    wait_for_line(tab)
+    click_keep(tab)
+    lines.push(path_of(tab, ".line"))
+  }
+
+  var steps = Step.all[..] + [Step.eyes, :circle, :thaw]
+  rng.shuffle(edit steps)
+  for step in steps {
+    match step {
+      :smile => tab.click("Glum")
+      :eyes =>
+        tab.click(if tab.is_visible("Thaw the eyes") { "Thaw the eyes" } else { "Freeze the eyes" })
+      :circle => {
+        tab.click("Freeze a circle")
+        for _ in 0..=rng.below(20) { tab.press("down") }
+        tab.press("enter")
+      }
+      :thaw => if tab.is_visible("Thaw everything") { tab.click("Thaw everything") }
+      :paper => tab.click("A5")
+      :reload => {
+        tab.reload()
+        wait_for_shelf(tab)
+      }
+    }
+
+    (held, circle_count) = (frozen_points(tab), tab.count(css(".frozen")))
+    for _ in 0..2 {
+      number = 1 + rng.below(lines.size)
+      line = lines[number - 1]
+      can_open = frozen_among(tab, points_in(line)) == held
+      expect marked(tab, "Needs a thaw").has("Take {number}") == not can_open
+      tab.click("Open Take {number}")
+      expect (path_of(tab, ".line") == line) == can_open
+      expect frozen_points(tab) == held and tab.count(css(".frozen")) == circle_count
+      if not can_open { refused_count += 1 }
+    }
+  }
+
+  expect 0 < refused_count < 2 * steps.size
 }
