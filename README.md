@@ -27,12 +27,17 @@ The claims hold for every call that returns. Those about the page's own state al
 | Rule | Proved | Only tested |
 |-|-|-|
 | The line visits every point exactly once, and closes on itself. | A finished line stops at each of the portrait's current points exactly once, and nowhere else. The downloaded file ends with a path that reads back as just those stops, in order, and closes. | That joining finds such an order, which is also checked on every call. The rest of the file: its size, its words, and that it's valid SVG with nothing else to draw. |
-| An untangling move is kept only if it shortens the line. | A move that's kept makes the whole line shorter, whether it's measured to a thousandth of a unit or any number of times more finely. Any other leaves it exactly as it was. From joining to the end, each step leaves the same line or a shorter one, unless it drops a line that still crosses itself, for a retry. | That good moves are found and kept. The line after a retry is a new one, and may be longer. |
+| An untangling move is kept only if it shortens the line. | A move that's kept makes the whole line shorter, whether it's measured to a thousandth of a unit or any number of times more finely. Any other leaves it exactly as it was. From joining to the end, each step leaves the same line or a shorter one, unless it drops a line that still crosses itself, for a retry. | That good moves are found and kept. The line after a retry is a new one, and may be longer. So may a take that's opened. |
 | Export waits until no crossings remain. | A line becomes a `Plot` if and only if it has three points or more, no stroke runs back along the one before, and no other two meet. Two strokes of a plot share no place but the point where one follows the other. Only `save` downloads a file, and only of the line that's finished at that moment. | That untangling gets there, that strokes which are apart aren't said to meet, the count on screen, that the button saves, and that a change of choices drops the old line. |
-| Points inside a frozen area never move. | No method of a portrait moves, removes or adds a point inside a frozen circle, and nor does any of the page's four ways to change it. Freezing adds just the circle that's asked for, thawing removes just that one, and neither moves a point, though an early freeze first finishes spacing the free ones. Only the *Hold still* panel can thaw. After either, the page makes a record of the current choices, every circle and every frozen point, which reads back the same. | That the buttons, the pointer and the keys ask for the right circles. That the record is really stored, and that a reload or a new visit gets the right one. |
+| Points inside a frozen area never move. | No method of a portrait moves, removes or adds a point inside a frozen circle, and nor does any of the page's five ways to change it. Freezing adds just the circle that's asked for, thawing removes just that one, and neither moves a point, though an early freeze first finishes spacing the free ones. Only the *Hold still* panel can thaw. After either, the page makes a record of the current choices, every circle and every frozen point, which reads back the same. | That the buttons, the pointer and the keys ask for the right circles. That the record is really stored, and that a reload or a new visit gets the right one. |
 | How soon you click doesn't change which points a freeze holds. | A freeze takes hold only when the spacing is over. Finishing the spacing moves no frozen point, and changes nothing if the spacing is already over. | That an early freeze holds just the points that it would have at *Join*, whatever comes next, and that a later one leaves the line on screen alone. The rule has one exception, for retries, which is given below. |
 | A new visit never gets one portrait's choices with another's frozen points. | The record for the next visit reads back as the choices and the frozen points that it was made from, whatever choices an earlier version left behind. | That it's stored in one piece, even when storage is nearly full, and that what earlier versions stored still opens. |
 | The growing always ends. | Left alone, a portrait reaches a finished line or a dead end, though the proof doesn't say how soon. It refuses to join points only if they're all in a row, as fewer than three always are, and gives up on a crossing only if there is one. | That real faces never reach a dead end, and that the page keeps taking steps and says why it stopped. |
+| A take never changes. | A take's text never reads back as other choices, other points or another order. Opening puts its very line and its choices on the sheet, finished, or else changes neither. Only keeping and removing write to the shelf. Keeping writes at most one file and deletes none, and removing waits for a yes. | That the text is really stored, under a new key, and that a sound take isn't called damaged. That the take which is kept, opened or removed is the one that was meant. |
+| Opening a take never moves, adds or removes a point in a frozen area. | A take opens if and only if it has just the points that are held in every frozen circle, and the circles stay as they are. Given the frozen points, the test behind "Needs a thaw" gives the same answer. | That the shelf gives that test the current frozen points, and shows its answer. That opening ends the playback and the comparison. |
+| Whatever was stored, only a sound line can be saved. | A take's line is a `Plot`, as above, however it was read, and a plot repeats no point. A stored line is checked each time that it's read. | That any other is shown as damaged, and leaves the rest working. |
+| The shelf holds twelve, and numbers them in order. | A take is written only if the shelf that it's judged against has fewer than twelve, and not this one. Its number is one above the highest there, or 1. It's refused for no other reason. | What counts as the same take, there and for "On the sheet". That the shelf is up to date when several tabs keep at once, and the messages. |
+| A comparison lists just the choices that differ. | A setting is listed if and only if its two values differ, and the list is empty only if all the choices are the same. | Each setting's name and value, the pictures and their shared zoom. |
 
 **Where the frozen rule's proof stops.** Only site/src/easel.stet can change the page's portrait, and the compiler checks that no other file makes one. But a function that's added to that file could replace it, and no proof would object. For that there's a `tested claim`, which checks after every event of every page test that the frozen points are those of the last freeze or thaw.
 
@@ -62,16 +67,17 @@ These three must always hold:
 
 And the others:
 
-- A take is a finished line with its face, lamp and detail. It has no frozen circles, and its drawing time is for the plotter as it's set now.
+- A take is a finished line with its face, lamp and detail. It has no frozen circles, and its drawing time is for the plotter as it's set now. While a plotter's slider is moving, the times show "…". The small pictures ignore the pen's width.
 - A new take is numbered one above the highest on the shelf, so the highest number is used again once its take is removed. Numbers never change.
 - The same line with the same choices is kept only once. Two lines are the same if the pen makes the same stops in the same order.
 - The shelf holds twelve, and no take makes way for another. If it's full, or the browser can't store a take, the page says so each time.
-- All tabs share the shelf. *Remove* asks first, and leaves the sheet alone.
+- All tabs share the shelf, and take turns to add to it. A browser allows that only over https or on localhost. Elsewhere, two tabs that keep at the same moment lose nothing, but may share a number or overfill the shelf.
+- A take is safe once the page says that it's kept. *Remove* asks first, and leaves the sheet alone.
 - A take opens only if it has exactly the points that are held in every frozen circle. Otherwise it's marked "Needs a thaw". Opening freezes and thaws nothing, and ends any growing, playback or comparison.
 - Opening counts as a change to the tab's portrait. A reload or a new visit gets the take's choices, and grows the line again.
 - A take is "On the sheet" just while the sheet has its very line and choices.
 - A take that can't be read, or whose line repeats a point or crosses itself, is damaged. It keeps its number and its place among the twelve, and can only be removed.
-- A comparison zooms and pans both takes together, lists just the choices that differ, and changes nothing.
+- A comparison zooms and pans both takes together, lists just the choices that differ, and changes nothing. The lower number comes first. It closes if another tab removes either take.
 
 ## The code
 
@@ -80,9 +86,11 @@ And the others:
 | face/ | Sculpts the bust, and lights it into a grid of tones. |
 | line/ | The rules are in tour, crossings, stipple and geometry. Scatter, spacing, joining and untangling only make proposals to those. Portrait runs the stages. |
 | plotter/ | The drawing time and the saved file. |
+| takes/ | A take and its stored text, the shelf's numbering, and how two takes differ. |
 | easel.stet, frozen.stet | The page's one portrait, and the form in which its frozen points are kept. |
 | memory.stet | What the browser keeps for a reload and for the next visit. |
+| shelf.stet, shelf_times.stet | The takes in the browser's storage, a file for each, and their drawing times. |
 | studio.stet, plotting.stet | The rest of the page's state. |
 | views/ | What's on screen. |
 
-The page uses Stet's look, tabs, toasts, shortcuts, icons and extra/zoomable. It leaves out extra/undo, since stepping back over a freeze would move frozen points, and tooltips, since its own buttons all have words on them.
+The page uses Stet's look, tabs, dialog, toasts, shortcuts, icons, extra/zoomable and extra/data_table. It leaves out extra/undo, since stepping back over a freeze would move frozen points, and tooltips, since its own buttons all have words on them, but for the comparison's ×. The comparison does without extra/panes, since its pictures have to stay the same size, and extra/diff_view, which is for text. The shelf does without `storage.records`, which shows a record before it's stored.
