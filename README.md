@@ -16,6 +16,7 @@ It's a web page of HTML and SVG, written in Stet. Stet's pages are experimental,
 - **Freeze the eyes,** or any circle that you draw on the sheet, and try other smiles. The arrow keys, + and −, and Enter can place a circle too.
 - **Set up the plotter,** and read off the drawing time. *Watch the pen* plays the drawing back in 20 seconds.
 - **Save as SVG.** The file has one closed path at the paper's true size. The estimated time is in its name and its description.
+- **Save as G-code.** The file draws the same line in the same place on the paper, at the Speed that's set.
 - **Keep this take** to put the finished line on the shelf, below the sheet. *Open* brings a take back, and *Compare* on two of them shows them side by side.
 
 The browser keeps your choices, the frozen points and the shelf for your next visit.
@@ -56,6 +57,21 @@ The face, the light, the scatter, the evenness of the spacing and the drawing ti
 - Frozen circles can leave fewer than three points, or only a straight row. No loop can go through those without running back over itself, so the page says so, and has nothing to play or save.
 - Each tab has its own portrait, which a reload brings back. A new visit starts from one portrait, the one that was changed last, so the others go when their tabs are closed. The plotter's settings are shared.
 - A portrait is stored whole or not at all. If a change doesn't fit, its tab says so and goes on working, and a new visit gets the last portrait that did fit.
+
+## The G-code's rules
+
+These two must always hold:
+
+- The pen goes down once, comes up once after that, and never leaves the paper.
+- Saving changes nothing on the sheet or the shelf.
+
+And the others:
+
+- It can be saved just when the SVG can, and has the SVG's name, but ends in `.gcode`. Its first row gives the paper and the drawing time as the page shows them.
+- The pen goes down where the SVG's path starts, and follows it the same way round, with a row for each stroke. Z5 is up and Z0 is down. F is the Speed in millimeters a minute, and the pen's width isn't in the file.
+- X runs right and Y runs up, from the paper's bottom left corner. Places are in millimeters, rounded to the nearest tenth, and an exact half goes up.
+- **A line that rounding would spoil isn't rounded.** If tenths would make it cross or touch itself, or put two of its points in one place, every place in that file is exact, with up to three decimals, and the page says so. That's because only an uncrossed line may be saved. It takes a point within about 0.15 mm of another stroke, which is rare.
+- In a 1280 by 800 window, both ways to save and *Keep this take* need no scrolling, and no message covers them, or either *Open* of a comparison. Messages are at the top left wherever the page has three columns.
 
 ## The shelf's rules
 
