@@ -1,16 +1,18 @@
 // The plotter, and the paper and pen that are in it.
 import json { Json }
-import ../line/geometry { sheet_width }
 
-// Sizes are in millimeters. The drawing is centered on the paper.
-pub table Paper | label: Str | width: F64 | height: F64 | drawing_width: F64 {
-  a5            | "A5"       | 148.0      | 210.0       | 128.0
-  a4            | "A4"       | 210.0      | 297.0       | 180.0
-  letter        | "Letter"   | 215.9      | 279.4       | 180.0
-  a3            | "A3"       | 297.0      | 420.0       | 260.0
+// Sizes are in microns, so that every place on the paper is a whole number. `unit` is the size of one
+// of the sheet's units, and the sheet is centered on the paper.
+pub table Paper | label: Str | width: Int | height: Int | unit: Int {
+  a5            | "A5"       | 148_000    | 210_000     | 32
+  a4            | "A4"       | 210_000    | 297_000     | 45
+  letter        | "Letter"   | 215_900    | 279_400     | 45
+  a3            | "A3"       | 297_000    | 420_000     | 65
 }
 
 pub Paper is Json
+
+pub fn in_mm(microns: Int) -> F64 { F64(microns) / 1000.0 }
 
 // In tenths of a millimeter.
 pub const thinnest_pen = 1
@@ -35,7 +37,7 @@ pub data Machine is Json {
 }
 
 // The size on paper of one of the sheet's units.
-pub fn Machine.mm_per_unit(self) -> F64 { @paper.drawing_width / F64(sheet_width) }
+pub fn Machine.mm_per_unit(self) -> F64 { in_mm(@paper.unit) }
 
 pub fn Machine.pen_mm(self) -> F64 { F64(@pen) / 10.0 }
 

@@ -2,7 +2,7 @@
 import ../line/crossings { Plot }
 import ../line/geometry { Point, sheet_height, sheet_width }
 import ../line/path_data { closed_line, goes_round }
-import ./machine { Machine }
+import ./machine { Machine, in_mm }
 import ./timing { in_words, meters, schedule }
 
 pub data SvgFile { name: Text, text: Text }
@@ -23,7 +23,7 @@ pub fn svg_file(plot: Plot, machine: Machine) -> SvgFile {
   path = closed_line(plot.tour.stops())
   text = """
     <?xml version="1.0" encoding="UTF-8"?>
-    <svg xmlns="http://www.w3.org/2000/svg" width="{paper.width}mm" height="{paper.height}mm" viewBox="{view_box(machine)}">
+    <svg xmlns="http://www.w3.org/2000/svg" width="{in_mm(paper.width)}mm" height="{in_mm(paper.height)}mm" viewBox="{view_box(machine)}">
       <title>A Smile in One Line</title>
       <desc>{description(plot, machine, time)}</desc>
       <path fill="none" stroke="black" stroke-width="{machine.line_width().to_fixed(2)}" stroke-linejoin="round" d="{path}"/>
@@ -37,8 +37,8 @@ pub fn svg_file(plot: Plot, machine: Machine) -> SvgFile {
 
 // The whole of the paper in the sheet's units, with the sheet in its middle.
 fn view_box(machine: Machine) -> Text {
-  width = machine.paper.width / machine.mm_per_unit()
-  height = machine.paper.height / machine.mm_per_unit()
+  width = in_mm(machine.paper.width) / machine.mm_per_unit()
+  height = in_mm(machine.paper.height) / machine.mm_per_unit()
   (left, top) = ((F64(sheet_width) - width) / 2.0, (F64(sheet_height) - height) / 2.0)
   [left, top, width, height].map(it => it.to_fixed(2)).join(" ")
 }
