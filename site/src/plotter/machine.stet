@@ -1,8 +1,8 @@
 // The plotter, and the paper and pen that are in it.
 import json { Json }
 
-// Sizes are in microns, so that every place on the paper is a whole number. `unit` is the size of one
-// of the sheet's units, and the sheet is centered on the paper.
+// Sizes are in microns, so that every place on the paper is a whole number. `unit` is the size of
+// one of the sheet's units, and the sheet is centered on the paper.
 pub table Paper | label: Str | width: Int | height: Int | unit: Int {
   a5            | "A5"       | 148_000    | 210_000     | 32
   a4            | "A4"       | 210_000    | 297_000     | 45

@@ -4,7 +4,7 @@ import ../line/geometry { Point, sheet_height, sheet_width }
 import ../line/tour { Tour }
 import ./machine { Paper }
 
-pub const microns_per_tenth = 100
+const microns_per_tenth = 100
 
 // In microns from the paper's bottom left corner. Unlike the sheet's, its y runs up.
 pub data Place { x: Int, y: Int }

@@ -2,7 +2,7 @@
 import ../line/crossings { Plot }
 import ../line/geometry { Point, sheet_height, sheet_width }
 import ../line/path_data { closed_line, goes_round }
-import ./machine { Machine, in_mm }
+import ./machine { Machine, Paper, in_mm }
 import ./timing { in_words, meters, schedule }
 
 pub data SvgFile { name: Text, text: Text }
@@ -32,8 +32,11 @@ pub fn svg_file(plot: Plot, machine: Machine) -> SvgFile {
     """
 
   proof ends_in_the_path(text, path, plot.tour.stops())
-  SvgFile { name: "smile-{paper.name}-{time.replace(" ", "")}.svg", text }
+  SvgFile { name: "{file_stem(paper, time)}.svg", text }
 }
+
+// The name without its ending, which the G-code shares.
+pub fn file_stem(paper: Paper, time: Str) -> Text { "smile-{paper.name}-{time.replace(" ", "")}" }
 
 // The whole of the paper in the sheet's units, with the sheet in its middle.
 fn view_box(machine: Machine) -> Text {
