@@ -2,7 +2,9 @@
 import storage
 import widgets/toasts
 import ./easel
+import ./plotter/gcode_file { gcode_file, plots }
 import ./plotter/machine { Machine }
+import ./plotter/route { route }
 import ./plotter/svg_file { draws, svg_file }
 import ./plotter/timing { Schedule, schedule }
 
@@ -50,18 +52,44 @@ pub fn adjust(change: fn(edit Machine)) {
   @kept_plotter.set(changed)
 }
 
+pub type Format = svg | gcode
+
 // Does nothing until the line is finished.
-pub fn save() {
+pub fn save(format: Format) {
   claim before Files.from_bytes(_, _, bytes) {
-    old easel.picture.stage is :finished(plot, _) and draws(bytes, plot.tour.stops())
+    old easel.picture.stage is :finished(plot, _) and match format {
+      :svg => draws(bytes, plot.tour.stops())
+      :gcode => plots(bytes, route(plot, old @plotter.paper).places, old @plotter.speed)
+    }
   }
 
   claim before Files.download(file) {
     last Files.from_bytes returned made and identical(made, file)
   }
 
+  // The sheet and the shelf stay as they are.
+  claim identical(easel.picture, old easel.picture)
+  claim never uses Storage
+
   plot = easel.picture.plot() else return
-  file = svg_file(plot, @plotter)
-  Files.download(Files.from_bytes(file.name, "image/svg+xml", file.text.bytes))
-  toasts.show("Saved {file.name}", kind: :success)
+  match format {
+    :svg => {
+      file = svg_file(plot, @plotter)
+      download(file.name, "image/svg+xml", file.text)
+    }
+    :gcode => {
+      file = gcode_file(plot, @plotter)
+
+      // Given a type for text, a phone's browser may add .txt to the name.
+      download(file.name, "application/octet-stream", file.text)
+      if not file.is_rounded {
+        toasts.show("Its places aren't rounded, since that would make the line touch itself.")
+      }
+    }
+  }
+}
+
+fn download(name: Str, content_type: Str, text: Str) {
+  Files.download(Files.from_bytes(name, content_type, text.bytes))
+  toasts.show("Saved {name}", kind: :success)
 }

@@ -1,4 +1,4 @@
-// The plotter's settings, the figures for the finished line, and the button that saves it.
+// The plotter's settings, the figures for the finished line, and the buttons that save it.
 import icons { Icon }
 import ../easel
 import ../plotter/machine { Paper }
@@ -23,7 +23,7 @@ pub view PlotterPanel() {
       }
     </div>
     <Settings/>
-    <Figures/>
+    <div class="results"><Figures/><WatchButton/></div>
     <Actions/>
   </section>
 }
@@ -73,22 +73,29 @@ fn watch_or_stop() {
   Window.scroll_into_view("sheet")
 }
 
-view Actions() {
-  live is_ready = easel.picture.plot() is not none
+live is_ready = easel.picture.plot() is not none
 
+view WatchButton() {
+  <button class="watch" disabled={not @is_ready} on.click={watch_or_stop()}>
+    if plotting.pen_seconds is none {
+      <Icon name={icons.play}/>
+      "Watch the pen"
+    } else {
+      <Icon name={icons.square}/>
+      "Stop the pen"
+    }
+  </button>
+}
+
+view Actions() {
   <div class="pair">
-    <button disabled={not @is_ready} on.click={watch_or_stop()}>
-      if plotting.pen_seconds is none {
-        <Icon name={icons.play}/>
-        "Watch the pen"
-      } else {
-        <Icon name={icons.square}/>
-        "Stop the pen"
-      }
-    </button>
-    <button class="primary" disabled={not @is_ready} on.click={plotting.save()}>
+    <button class="primary" disabled={not @is_ready} on.click={plotting.save(:svg)}>
       <Icon name={icons.download}/>
       "Save as SVG"
+    </button>
+    <button class="primary" disabled={not @is_ready} on.click={plotting.save(:gcode)}>
+      <Icon name={icons.download}/>
+      "Save as G-code"
     </button>
   </div>
   <KeepButton/>

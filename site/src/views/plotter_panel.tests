@@ -12,7 +12,8 @@ test "saving waits for the last crossing, and waits again after a change" {
   set_time_limit(120s)
   tab = open_sketch()
   always(
-    () => tab.is_disabled("Save as SVG") != status(tab).starts_with("One line"),
+    () => tab.is_disabled("Save as SVG") != status(tab).starts_with("One line")
+      and tab.is_disabled("Save as G-code") == tab.is_disabled("Save as SVG"),
     () => wait_for_line(tab),
   )
 

@@ -53,7 +53,7 @@ test "in a 1280 by 800 window the sheet is as large as ever, and keeping needs n
   expect tab.is_visible("Thaw everything") and tab.count(css(".circling")) == 1
   sheet = tab.bounding_box(css(".sheet"))
   expect sheet.y == 20.0 and sheet.width == 560.0
-  for button in ["Keep this take", "Save as SVG"] {
+  for button in ["Keep this take", "Save as SVG", "Save as G-code", "Watch the pen"] {
     box = tab.bounding_box(button)
     expect box.y + box.height <= 800.0
   }
