@@ -138,3 +138,16 @@ h1 {
   flex: auto;
   padding-inline: 4px;
 }
+
+/* The buttons that save and keep are at the bottom right, and a comparison's and the shelf's are
+   along the bottom. Messages can pile up, so they get a column that has none of those. */
+@media (min-width: 1181px) {
+  .toasts {
+    --toasts-inset: 1rem auto auto 1rem;
+  }
+
+  /* Stet's own notices are at the foot of the window, where a comparison has its first Open. */
+  :root:has(.comparison) #notices {
+    inset-block: 1rem auto;
+  }
+}

@@ -1,4 +1,5 @@
-import test_tabs { css, open_blank_tab, open_tab, role }
+import test_tabs { BrowserTab, css, open_blank_tab, open_tab, role }
+import ./shelves { choose_and_keep, click_keep, newest_toast, open_with_triangles }
 import ./visits {
   in_order, line_points, open_sketch, path_of, points_in, status, wait_for_line, wait_until,
 }
@@ -87,4 +88,59 @@ test "the page fits a phone, and brings the sheet back into view to draw on it" 
   expect tab.bounding_box(css(".sheet")).y < -100.0
   tab.click("Freeze a circle")
   expect tab.bounding_box(css(".sheet")).y > -1.0
+}
+
+const main_buttons: List<Text> = ["Save as SVG", "Save as G-code", "Keep this take"]
+
+// The button is wholly in a 1280 by 800 window, and no message lies over any of it.
+fn is_in_the_clear(tab: BrowserTab, button: Str) -> Bool {
+  box = tab.bounding_box(button)
+  (right, bottom) = (box.x + box.width, box.y + box.height)
+  box.y >= 0.0
+    and bottom <= 800.0
+    and tab.bounding_boxes(css(".toast, #notices")).all(
+      it => it.x >= right or it.x + it.width <= box.x or it.y >= bottom or it.y + it.height <= box.y
+    )
+}
+
+fn can_see_both_opens(tab: BrowserTab) -> Bool {
+  [1, 2].all(side => is_in_the_clear(tab, css(".compared:nth-child({side}) button", text: "Open")))
+}
+
+test "in a 1280 by 800 window, no message covers a button that saves, keeps or opens" {
+  set_time_limit(900s)
+  tab = open_tab("/")
+  tab.resize(1280, 800)
+  wait_for_line(tab)
+  tab.click("Save as SVG")
+  tab.click("Save as G-code")
+  click_keep(tab)
+  expect tab.count(css(".toast")) == 3 and tab.bounding_box(css(".sheet")).y == 20.0
+  for button in main_buttons { expect is_in_the_clear(tab, button) }
+
+  choose_and_keep(tab, "Wry")
+  tab.click("Freeze the eyes")
+  choose_and_keep(tab, "Glum")
+  tab.click("Compare Take 1")
+  tab.click("Compare Take 3")
+
+  // Warnings pile up, since none makes way for another.
+  for _ in 0..12 {
+    tab.click(css(".compared:nth-child(1) button", text: "Open"))
+    expect newest_toast(tab).ends_with("Thaw first.") and can_see_both_opens(tab)
+  }
+}
+
+test "nor does the notice that the browser's storage is full" {
+  set_time_limit(240s)
+  tab = open_with_triangles(2)
+  tab.resize(1280, 800)
+  tab.set_storage_full(true)
+  tab.click("Wry")
+  expect tab.has_text(css("#notices"), "Your changes couldn't be saved")
+  for button in main_buttons { expect is_in_the_clear(tab, button) }
+
+  tab.click("Compare Take 1")
+  tab.click("Compare Take 2")
+  expect tab.has_text(css("#notices"), "Your changes couldn't be saved") and can_see_both_opens(tab)
 }
