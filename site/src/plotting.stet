@@ -67,8 +67,12 @@ pub fn save(format: Format) {
     last Files.from_bytes returned made and identical(made, file)
   }
 
-  // The sheet and the shelf stay as they are.
-  claim identical(easel.picture, old easel.picture)
+  // It takes none of the easel's five ways to change the sheet, and stores nothing.
+  claim never uses easel.regrow
+  claim never uses easel.grow
+  claim never uses easel.open
+  claim never uses easel.freeze
+  claim never uses easel.thaw
   claim never uses Storage
 
   plot = easel.picture.plot() else return
