@@ -27,9 +27,12 @@ The claims hold for every call that returns. Those about the page's own state al
 
 | Rule | Proved | Only tested |
 |-|-|-|
-| The line visits every point exactly once, and closes on itself. | A finished line stops at each of the portrait's current points exactly once, and nowhere else. The downloaded file ends with a path that reads back as just those stops, in order, and closes. | That joining finds such an order, which is also checked on every call. The rest of the file: its size, its words, and that it's valid SVG with nothing else to draw. |
+| The line visits every point exactly once, and closes on itself. | A finished line stops at each of the portrait's current points exactly once, and nowhere else. The saved SVG ends with a path that reads back as just those stops, in order, and closes. | That joining finds such an order, which is also checked on every call. The rest of the SVG: its size, its words, and that it's valid SVG with nothing else to draw. |
 | An untangling move is kept only if it shortens the line. | A move that's kept makes the whole line shorter, whether it's measured to a thousandth of a unit or any number of times more finely. Any other leaves it exactly as it was. From joining to the end, each step leaves the same line or a shorter one, unless it drops a line that still crosses itself, for a retry. | That good moves are found and kept. The line after a retry is a new one, and may be longer. So may a take that's opened. |
-| Export waits until no crossings remain. | A line becomes a `Plot` if and only if it has three points or more, no stroke runs back along the one before, and no other two meet. Two strokes of a plot share no place but the point where one follows the other. Only `save` downloads a file, and only of the line that's finished at that moment. | That untangling gets there, that strokes which are apart aren't said to meet, the count on screen, that the button saves, and that a change of choices drops the old line. |
+| Export waits until no crossings remain. | A line becomes a `Plot` if and only if it has three points or more, no stroke runs back along the one before, and no other two meet. Two strokes of a plot share no place but the point where one follows the other. Only `save` downloads a file, and only of the line that's finished at that moment. | That untangling gets there, that strokes which are apart aren't said to meet, the count on screen, that the buttons save, and that a change of choices drops the old line. |
+| The G-code's pen goes down once, comes up once after that, and never leaves the paper. | Read row by row, the saved file lifts the pen, goes to the line's first stop, lowers it at 60 times the Speed, draws to each other stop in order and back to the first, lifts it and ends. It does nothing else, and every place is on the paper. | The file's name, the words of its first row, and the papers' sizes. That the sheet's size and place match the SVG's. No real plotter has read the file. |
+| Rounding never brings a crossing into the G-code. | Every place is the nearest tenth, with a half going up, if that leaves the line uncrossed, by the same test as a `Plot`'s. Otherwise every place is exactly the finished line's, scaled and centered on the paper, with Y up. | That the page says when a file isn't rounded. |
+| Saving changes nothing on the sheet or the shelf. | The compiler checks that saving uses none of the five ways to change the portrait, and none of the browser's storage. | That the page looks the same afterward, and that the SVG is what it was before there was G-code. |
 | Points inside a frozen area never move. | No method of a portrait moves, removes or adds a point inside a frozen circle, and nor does any of the page's five ways to change it. Freezing adds just the circle that's asked for, thawing removes just that one, and neither moves a point, though an early freeze first finishes spacing the free ones. Only the *Hold still* panel can thaw. After either, the page makes a record of the current choices, every circle and every frozen point, which reads back the same. | That the buttons, the pointer and the keys ask for the right circles. That the record is really stored, and that a reload or a new visit gets the right one. |
 | How soon you click doesn't change which points a freeze holds. | A freeze takes hold only when the spacing is over. Finishing the spacing moves no frozen point, and changes nothing if the spacing is already over. | That an early freeze holds just the points that it would have at *Join*, whatever comes next, and that a later one leaves the line on screen alone. The rule has one exception, for retries, which is given below. |
 | A new visit never gets one portrait's choices with another's frozen points. | The record for the next visit reads back as the choices and the frozen points that it was made from, whatever choices an earlier version left behind. | That it's stored in one piece, even when storage is nearly full, and that what earlier versions stored still opens. |
@@ -70,8 +73,8 @@ And the others:
 - It can be saved just when the SVG can, and has the SVG's name, but ends in `.gcode`. Its first row gives the paper and the drawing time as the page shows them.
 - The pen goes down where the SVG's path starts, and follows it the same way round, with a row for each stroke. Z5 is up and Z0 is down. F is the Speed in millimeters a minute, and the pen's width isn't in the file.
 - X runs right and Y runs up, from the paper's bottom left corner. Places are in millimeters, rounded to the nearest tenth, and an exact half goes up.
-- **A line that rounding would spoil isn't rounded.** If tenths would make it cross or touch itself, or put two of its points in one place, every place in that file is exact, with up to three decimals, and the page says so. That's because only an uncrossed line may be saved. It takes a point within about 0.15 mm of another stroke, which is rare.
-- In a 1280 by 800 window, both ways to save and *Keep this take* need no scrolling, and no message covers them, or either *Open* of a comparison. Messages are at the top left wherever the page has three columns.
+- **A line that rounding would spoil isn't rounded.** If tenths would make it cross or touch itself, or put two of its points in one place, every place in that file is exact, with up to three decimals, and the page says so. That's because only an uncrossed line may be saved. It takes a point within about 0.15 mm of another stroke. In a trial of random faces, that happened on some paper to 4 of 80 with frozen areas, and to none of 40 without.
+- In a 1280 by 800 window, both ways to save and *Keep this take* need no scrolling, and no message covers them, or either *Open* of a comparison. Messages are at the top left wherever the page has three columns. The notice that storage is full is at the foot of the window, or at its top during a comparison.
 
 ## The shelf's rules
 
@@ -101,7 +104,7 @@ And the others:
 |-|-|
 | face/ | Sculpts the bust, and lights it into a grid of tones. |
 | line/ | The rules are in tour, crossings, stipple and geometry. Scatter, spacing, joining and untangling only make proposals to those. Portrait runs the stages. |
-| plotter/ | The drawing time and the saved file. |
+| plotter/ | The drawing time, the two saved files, and the pen's route on the paper. |
 | takes/ | A take and its stored text, the shelf's numbering, and how two takes differ. |
 | easel.stet, frozen.stet | The page's one portrait, and the form in which its frozen points are kept. |
 | memory.stet | What the browser keeps for a reload and for the next visit. |
