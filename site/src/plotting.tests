@@ -1,5 +1,5 @@
 // Saving the line as G-code, from the page.
-import test_tabs { BrowserTab, css, open_tab, role }
+import test_tabs { BrowserTab, css, open_blank_tab, open_tab, role }
 import ./line/samples { points_at }
 import ./shelves { click_keep, marked, newest_toast, titles }
 import ./visits { figures, note, open_with_only, path_of, wait_for_line }
@@ -131,4 +131,13 @@ test "it's saved by the keys, and by a tap on a phone" {
   expect tab.downloads().map(file => file.name) == ["smile-a4-10s.gcode", "smile-a4-10s.gcode"]
   expect not tab.overflows_horizontally(css("html"))
   expect not tab.overflows_horizontally("Save as G-code")
+}
+
+test "the plotter's settings from before there was G-code still open" {
+  set_time_limit(120s)
+  tab = open_blank_tab()
+  tab.store(:local, "plotter", `{"paper":"letter","pen":7,"speed":25,"acceleration":800}`)
+  tab.visit("/")
+  expect tab.texts(css(".segmented [aria-pressed=true]")) == ["Portrait", "Letter"]
+  expect tab.texts(css(".panel .reading")) == ["0.7 mm", "25 mm/s", "800 mm/s²"]
 }
