@@ -23,27 +23,33 @@ The browser keeps your choices, the frozen points and the shelf for your next vi
 
 ## The rules, and what's proved
 
-The claims hold for every call that returns. Those about the page's own state also assume that its vars behave as Stet's experimental model says. No claim says what's drawn on screen, so that's only tested.
+All the proofs share three limits:
+
+- **The screen is only tested.** That means what's drawn, the messages, and that each button, key and drag does what it should.
+- **Storing is only tested.** That means that each change and each take reaches the browser's storage, and that the right one comes back.
+- **A proof says nothing about a step that crashes.** Those about the page's state also assume that Stet's experimental pages work as described.
+
+Below, a *sound* line is a loop of three points or more, in which no stroke runs back along the one before, and no other two strokes meet. A *retry* spaces and joins the points again, when a crossing is too slight to untangle.
 
 | Rule | Proved | Only tested |
 |-|-|-|
-| The line visits every point exactly once, and closes on itself. | A finished line stops at each of the portrait's current points exactly once, and nowhere else. The saved SVG ends with a path that reads back as just those stops, in order, and closes. | That joining finds such an order, which is also checked on every call. The rest of the SVG: its size, its words, and that it's valid SVG with nothing else to draw. |
-| An untangling move is kept only if it shortens the line. | A move that's kept makes the whole line shorter, whether it's measured to a thousandth of a unit or any number of times more finely. Any other leaves it exactly as it was. From joining to the end, each step leaves the same line or a shorter one, unless it drops a line that still crosses itself, for a retry. | That good moves are found and kept. The line after a retry is a new one, and may be longer. So may a take that's opened. |
-| Export waits until no crossings remain. | A line becomes a `Plot` if and only if it has three points or more, no stroke runs back along the one before, and no other two meet. Two strokes of a plot share no place but the point where one follows the other. Only `save` downloads a file, and only of the line that's finished at that moment. | That untangling gets there, that strokes which are apart aren't said to meet, the count on screen, that the buttons save, and that a change of choices drops the old line. |
-| The G-code's pen goes down once, comes up once after that, and never leaves the paper. | Read row by row, the saved file lifts the pen, goes to the line's first stop, lowers it at 60 times the Speed, draws to each other stop in order and back to the first, lifts it and ends. It does nothing else, and every place is on the paper. | The file's name, the words of its first row, and the papers' sizes. That the sheet's size and place match the SVG's. No real plotter has read the file. |
-| Rounding never brings a crossing into the G-code. | Every place is the nearest tenth, with a half going up, if that leaves the line uncrossed, by the same test as a `Plot`'s. Otherwise every place is exactly the finished line's, scaled and centered on the paper, with Y up. | That the page says when a file isn't rounded. |
-| Saving changes nothing on the sheet or the shelf. | The compiler checks that saving uses none of the five ways to change the portrait, and none of the browser's storage. | That the page looks the same afterward, and that the SVG is what it was before there was G-code. |
-| Points inside a frozen area never move. | No method of a portrait moves, removes or adds a point inside a frozen circle, and nor does any of the page's five ways to change it. Freezing adds just the circle that's asked for, thawing removes just that one, and neither moves a point, though an early freeze first finishes spacing the free ones. Only the *Hold still* panel can thaw. After either, the page makes a record of the current choices, every circle and every frozen point, which reads back the same. | That the buttons, the pointer and the keys ask for the right circles. That the record is really stored, and that a reload or a new visit gets the right one. |
-| How soon you click doesn't change which points a freeze holds. | A freeze takes hold only when the spacing is over. Finishing the spacing moves no frozen point, and changes nothing if the spacing is already over. | That an early freeze holds just the points that it would have at *Join*, whatever comes next, and that a later one leaves the line on screen alone. The rule has one exception, for retries, which is given below. |
-| A new visit never gets one portrait's choices with another's frozen points. | The record for the next visit reads back as the choices and the frozen points that it was made from, whatever choices an earlier version left behind. | That it's stored in one piece, even when storage is nearly full, and that what earlier versions stored still opens. |
-| The growing always ends. | Left alone, a portrait reaches a finished line or a dead end, though the proof doesn't say how soon. It refuses to join points only if they're all in a row, as fewer than three always are, and gives up on a crossing only if there is one. | That real faces never reach a dead end, and that the page keeps taking steps and says why it stopped. |
-| A take never changes. | A take's text never reads back as other choices, other points or another order. Opening puts its very line and its choices on the sheet, finished, or else changes neither. Only keeping and removing write to the shelf. Keeping writes at most one file and deletes none, and removing waits for a yes. | That the text is really stored, under a new key, and that a sound take isn't called damaged. That the take which is kept, opened or removed is the one that was meant. |
-| Opening a take never moves, adds or removes a point in a frozen area. | A take opens if and only if it has just the points that are held in every frozen circle, and the circles stay as they are. Given the frozen points, the test behind "Needs a thaw" gives the same answer. | That the shelf gives that test the current frozen points, and shows its answer. That opening ends the playback and the comparison. |
-| Whatever was stored, only a sound line can be saved. | A take's line is a `Plot`, as above, however it was read, and a plot repeats no point. A stored line is checked each time that it's read. | That any other is shown as damaged, and leaves the rest working. |
-| The shelf holds twelve, and numbers them in order. | A take is written only if the shelf that it's judged against has fewer than twelve, and not this one. Its number is one above the highest there, or 1. It's refused for no other reason. | What counts as the same take, there and for "On the sheet". That the shelf is up to date when several tabs keep at once, and the messages. |
-| A comparison lists just the choices that differ. | A setting is listed if and only if its two values differ, and the list is empty only if all the choices are the same. | Each setting's name and value, the pictures and their shared zoom. |
+| The line visits every point exactly once, and closes on itself. | A finished line stops at each of the portrait's points exactly once, and nowhere else. The saved SVG ends with a closed path through just those stops, in order. | That joining misses no point, which is also checked on every call. The rest of the SVG: its size, its words, and that it's valid and draws nothing else. |
+| An untangling move is kept only if it shortens the line. | A move that's kept makes the whole line shorter, and not just by rounding. Any other leaves it exactly as it was. Once it's joined, a line never gets longer, though a retry or an opened take may put a longer one in its place. Only a line that still crosses itself is retried. | That good moves are found and kept. |
+| Export waits until no crossings remain. | Only the line that's finished at that moment can be saved, and a finished line is sound. Its strokes touch only where one ends and the next begins. | That untangling gets there, and that strokes which are apart aren't said to meet. That a change of choices drops the old line. |
+| The G-code's pen goes down once, comes up once after that, and never leaves the paper. | The file lifts the pen, goes to the line's first stop and lowers it. It draws at the Speed that's set, to each other stop in order and back to the first, and then lifts the pen and ends. It does nothing else, and every place is on the paper. | The file's name, the words of its first row, and the papers' sizes. That the drawing's size and place match the SVG's. No real plotter has read the file. |
+| Rounding never brings a crossing into the G-code. | The places are rounded just when the rounded line is still sound, and then no X or Y moves by more than 0.05 mm. Otherwise they're exactly the finished line's, scaled and centered on the paper. | That rounding goes to whole tenths. |
+| Saving changes nothing on the sheet or the shelf. | Saving can't reach the code that changes the portrait, or the browser's storage. | That the SVG is what it was before there was G-code. |
+| Points inside a frozen area never move. | Nothing moves, removes or adds a point inside a circle while it's frozen, short of the gap that's given below. A freeze adds only the circles that are asked for, and a thaw removes only those. Only the *Hold still* panel can thaw. After a freeze or a thaw, the page makes a record of the choices, the circles and the frozen points, which reads back the same. | That every circle which is asked for is frozen or thawed. |
+| How soon you click doesn't change which points a freeze holds, unless there's a retry. | A freeze takes hold only once the spacing is over. | That an early freeze holds just the points that it would have at *Join*, whatever comes next. That a later one leaves the line alone. |
+| A new visit never gets one portrait's choices with another's frozen points. | The record for the next visit reads back as the choices and the frozen points that it was made from. | That it's stored in one piece, even when storage is nearly full, and that what earlier versions stored still opens. |
+| The growing always ends. | If it keeps taking steps, a portrait reaches a finished line or a dead end, though the proof doesn't say how soon. It's a dead end only if the points are all in a row, or the line still crosses itself. | That the page keeps taking steps, and that real faces never reach a dead end. |
+| A take never changes. | A stored take never reads back as other choices, other points or another order. Opening puts its line and its choices on the sheet together, or changes neither. Only keeping and removing write to the shelf, and removing waits for a yes. | That keeping leaves the other takes alone. That an opened line stays on the sheet, and doesn't grow again. That the take which is kept, opened or removed is the one that you meant. |
+| Opening a take never moves, adds or removes a point in a frozen area. | A take opens only if it has just the points that are held in every frozen circle, and the circles stay as they are. The check behind "Needs a thaw" asks the same question. | That the check is given the current frozen points, and that a take which passes does open. That opening ends the playback and the comparison. |
+| Whatever was stored, only a sound line can be saved. | A stored take can be opened only if its line is sound and repeats no point. That's checked each time that it's read. | That just the spoiled takes are called damaged, and that the rest still work. |
+| The shelf holds twelve, and numbers them in order. | The check before keeping passes a take just when the list that it's given has fewer than twelve, and not this one. It picks the number one above the highest there, or 1. | That the list is the whole shelf, even when several tabs keep at once. That just the takes which pass are kept, under that number, if the browser will store them. What counts as the same take, there and for "On the sheet". |
+| A comparison lists just the choices that differ. | A setting is listed just when its two values differ, and the list is empty only if all the choices are the same. | Each setting's name and value. |
 
-**Where the frozen rule's proof stops.** Only site/src/easel.stet can change the page's portrait, and the compiler checks that no other file makes one. But a function that's added to that file could replace it, and no proof would object. For that there's a `tested claim`, which checks after every event of every page test that the frozen points are those of the last freeze or thaw.
+**The gap in the frozen rule's proof.** Only site/src/easel.stet can change the page's portrait, and each of its five ways to do so is proved. But a sixth that's added to that file could replace the portrait, and no proof would object. So every page test also checks, after every event, that the frozen points are those of the last freeze or thaw.
 
 The face, the light, the scatter, the evenness of the spacing and the drawing time are only tested. The time is tested against sums done by hand, and hasn't been compared with a real plotter.
 
