@@ -10,7 +10,7 @@ All of it was on the built page, in Chromium.
 
 - About 1,200 random steps: posing, freezing, thawing, keeping, opening, removing, saving and reloading, often while the line was growing. No frozen point moved. A take opened, stroke for stroke, just when it had the frozen points (71 times, with 88 refusals), and "Needs a thaw" agreed.
 - 115 pairs of saved files, read by a separate checker, on all four papers and with up to 52,918 points. None repeats a point or crosses itself, and each G-code has its SVG's stops to 0.05 mm. The largest took 16 s to grow and 20 s to play back.
-- Two tabs, Back, a suspended tab, a killed browser, plain http, a worker that won't load, and storage that's full, forbidden or cleared in mid-visit. No take was lost once the page had said that it was kept.
+- Two tabs, Back, a suspended tab, a killed browser, plain http, a worker that won't load, and storage that's full, forbidden or cleared in mid-visit. Only clearing the storage lost a take that the page had said was kept.
 - Circles at each zoom and by touch, the same circle twice, extreme poses, a comparison in which everything differs, and windows from 320 to 2,560 wide. At 1280 by 800, the buttons that save and keep stay in view with *Hold still* at its tallest.
 
 I didn't try a real plotter, a real phone or another browser, or bring about a retry.
