@@ -34,7 +34,7 @@ Below, a *sound* line is a loop of three points or more, in which no stroke runs
 | Rule | Proved | Only tested |
 |-|-|-|
 | The line visits every point exactly once, and closes on itself. | A finished line stops at each of the portrait's points exactly once, and nowhere else. The saved SVG ends with a closed path through just those stops, in order. | That joining misses no point, which is also checked on every call. The rest of the SVG: its size, its words, and that it's valid and draws nothing else. |
-| An untangling move is kept only if it shortens the line. | A move that's kept makes the whole line shorter, and not just by rounding. Any other leaves it exactly as it was. Once it's joined, a line never gets longer, though a retry or an opened take may put a longer one in its place. Only a line that still crosses itself is retried. | That good moves are found and kept. |
+| An untangling move is kept only if it shortens the line. | A move that's kept makes the whole line shorter, and not just by rounding. Any other leaves it exactly as it was. From joining to the end, a line never gets longer, though a retry starts a new one that may be. Only a line that still crosses itself is retried. | That good moves are found and kept. |
 | Export waits until no crossings remain. | Only the line that's finished at that moment can be saved, and a finished line is sound. Its strokes touch only where one ends and the next begins. | That untangling gets there, and that strokes which are apart aren't said to meet. That a change of choices drops the old line. |
 | The G-code's pen goes down once, comes up once after that, and never leaves the paper. | The file lifts the pen, goes to the line's first stop and lowers it. It draws at the Speed that's set, to each other stop in order and back to the first, and then lifts the pen and ends. It does nothing else, and every place is on the paper. | The file's name, the words of its first row, and the papers' sizes. That the drawing's size and place match the SVG's. No real plotter has read the file. |
 | Rounding never brings a crossing into the G-code. | The places are rounded just when the rounded line is still sound, and then no X or Y moves by more than 0.05 mm. Otherwise they're exactly the finished line's, scaled and centered on the paper. | That rounding goes to whole tenths. |
