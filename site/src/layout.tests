@@ -1,4 +1,5 @@
 // Where the sheet and the shelf are, in windows of all sizes.
+import random
 import test_tabs { BrowserTab, css }
 import ./shelves { choose_and_keep, open_with_triangles, take_figures }
 import ./visits { figures, open_sketch, wait_for_line }
@@ -70,4 +71,26 @@ test "in two columns, the sheet stays beside the controls" {
   scroll_by(tab, 400.0)
   expect top_of(tab, css(".studio")) == -400.0
   expect is_in_view(tab, "Speed", 768) and is_in_view(tab, css(".sheet"), 768)
+}
+
+// Both sides of each width at which the layout changes, and then some at random.
+fn window_sizes(seed: Int) -> List<(Int, Int)> {
+  var rng = random.new(seed)
+  widths = [320, 720, 721, 1180, 1181, 2560] + List.filled_by(4, _ => 320 + rng.below(1400))
+  widths.map(width => (width, 320 + rng.below(1100)))
+}
+
+test "in any window, the shelf is below the sheet, and Open shows as much of the sheet as fits" {
+  set_time_limit(480s)
+  count = each(1, 12)
+  tab = open_with_triangles(count)
+  tab.click("Open Take 1")
+  for (width, height) in window_sizes(count) {
+    tab.resize(width, height)
+    expect_shelf_below_at_any_scroll(tab)
+    tab.click("Open Take {count}")
+    (top, bottom) = (top_of(tab, css(".sheet")), bottom_of(tab, css(".sheet")))
+    shown = min(bottom, F64(height)) - max(top, 0.0)
+    expect shown > min(bottom - top, F64(height)) - 1.0 and is_shelf_below_sheet(tab)
+  }
 }
