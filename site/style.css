@@ -91,13 +91,16 @@ h1 {
   font-size: 0.8rem;
 }
 
-.easel {
+/* The easel can't slide out of this column, which ends above the shelf. */
+.easel-column {
   grid-area: easel;
-  display: grid;
-  align-content: start;
-  gap: 14px;
   width: max(20rem, calc((100dvh - 112px) * 22 / 27));
   max-width: 100%;
+}
+
+.easel {
+  display: grid;
+  gap: 14px;
 }
 
 @media (max-width: 1180px) {
@@ -112,7 +115,6 @@ h1 {
   .easel {
     position: sticky;
     top: 20px;
-    align-self: start;
   }
 }
 
@@ -123,9 +125,12 @@ h1 {
     padding: 16px;
   }
 
+  .easel-column {
+    width: 100%;
+  }
+
   .easel {
     position: static;
-    width: 100%;
   }
 }
 

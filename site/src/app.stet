@@ -49,10 +49,12 @@ view Page() {
       <Stage/>
       <Controls/>
     </section>
-    <section class="easel" aria-label="The drawing">
-      <Sheet/>
-      <Progress/>
-    </section>
+    <div class="easel-column">
+      <section class="easel" aria-label="The drawing">
+        <Sheet/>
+        <Progress/>
+      </section>
+    </div>
     <div class="plotter">
       <frost.Panel/>
       <LinePanel/>
