@@ -7,7 +7,8 @@ import ./face/sitting { Face, Lamp }
 import ./line/geometry { Point }
 import ./line/scatter { scatter }
 import ./visits {
-  frozen_among, frozen_points, note, open_sketch, path_of, points_in, wait_for_line,
+  frozen_among, frozen_points, leave_room, note, open_sketch, path_of, points_in, says_unsaved,
+  wait_for_line,
 }
 
 with test_tabs
@@ -103,21 +104,6 @@ test "a reload brings back the tab's own portrait, and a new visit the one that 
 
     changed_last = sight_of(tab)
   }
-}
-
-// How many characters of keys and values Chromium keeps for a site.
-const quota = 5 * 1024 * 1024
-
-// Fills the lasting storage with other data, until there's at most this much room. A key of Stet's
-// own, which isn't listed, takes up to 200 characters of it.
-fn leave_room(tab: BrowserTab, room: Int) {
-  tab.store(:local, "filler", "")
-  used = tab.stored_keys(:local).sum(key => key.size + (tab.stored(:local, key) else "").size)
-  tab.store(:local, "filler", "x".repeat(quota - used - room))
-}
-
-fn says_unsaved(tab: BrowserTab) -> Bool {
-  tab.texts(role(:alert)).any(text => text.contains("Your changes couldn't be saved"))
 }
 
 test "a change that doesn't fit leaves another tab's portrait whole for the next visit" {

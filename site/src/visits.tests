@@ -1,6 +1,6 @@
 // What the page tests share: ways to wait for the line, and to read it back from the screen.
 import json
-import test_tabs { BrowserTab, becomes_true, css, open_blank_tab, open_tab }
+import test_tabs { BrowserTab, becomes_true, css, open_blank_tab, open_tab, role }
 import ./frozen { Frost }
 import ./line/geometry { Point, Stroke }
 import ./line/samples { crossed_pairs }
@@ -106,3 +106,21 @@ pub fn length_of(points: [Point]) -> F64 {
 }
 
 pub fn crossing_count(points: [Point]) -> Int { crossed_pairs(points).size }
+
+// How many characters of keys and values Chromium keeps for a site.
+const quota = 5 * 1024 * 1024
+
+// Fills the lasting storage with other data, until there's at most this much room. A key of Stet's
+// own, which isn't listed, takes up to 200 characters of it.
+pub fn leave_room(tab: BrowserTab, room: Int) {
+  tab.store(:local, "filler", "")
+  used = tab.stored_keys(:local).sum(key => key.size + (tab.stored(:local, key) else "").size)
+  tab.store(:local, "filler", "x".repeat(quota - used - room))
+}
+
+// Fails the test if it says so more than once.
+pub fn says_unsaved(tab: BrowserTab) -> Bool {
+  count = tab.texts(role(:alert)).count(text => text.contains("Your changes couldn't be saved"))
+  expect count <= 1
+  count == 1
+}
