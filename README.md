@@ -67,6 +67,7 @@ The face, the light, the scatter, the evenness of the spacing and the drawing ti
 - The shelf is below the sheet and its stages in any window, and neither ever covers the other. In two columns, the sheet stays beside the controls as they scroll. *Open* brings the sheet into view.
 - Each tab has its own portrait, which a reload brings back. A new visit starts from one portrait, the one that was changed last, so the others go when their tabs are closed. The plotter's settings are shared.
 - A portrait is stored whole or not at all. If a change doesn't fit, its tab says so and goes on working, and a new visit gets the last portrait that did fit.
+- Every change that isn't stored, to the portrait or the plotter, brings the warning back. It shows once, and goes when it's dismissed or all that failed is stored, which takes another change to the portrait, the plotter or both, whichever failed. A reload shows it again if the tab's portrait still isn't stored.
 
 ## The G-code's rules
 
@@ -115,8 +116,9 @@ And the others:
 | takes/ | A take and its stored text, the shelf's numbering, and how two takes differ. |
 | easel.stet, frozen.stet | The page's one portrait, and the form in which its frozen points are kept. |
 | memory.stet | What the browser keeps for a reload and for the next visit. |
+| unsaved.stet | Which changes weren't stored, and whether to warn of that. |
 | shelf.stet, shelf_times.stet | The takes in the browser's storage, a file for each, and their drawing times. |
 | studio.stet, plotting.stet | The rest of the page's state. |
 | views/ | What's on screen. |
 
-The page uses Stet's look, tabs, dialog, toasts, shortcuts, icons, extra/zoomable and extra/data_table. It leaves out extra/undo, since stepping back over a freeze would move frozen points, and tooltips, since its own buttons all have words on them, but for the comparison's ×. The comparison does without extra/panes, since its pictures have to stay the same size, and extra/diff_view, which is for text. The shelf does without `storage.records`, which shows a record before it's stored.
+The page uses Stet's look, tabs, dialog, toasts, shortcuts, icons, extra/zoomable and extra/data_table. It leaves out extra/undo, since stepping back over a freeze would move frozen points, and tooltips, since its own buttons all have words on them, but for the comparison's ×. The comparison does without extra/panes, since its pictures have to stay the same size, and extra/diff_view, which is for text. The shelf does without `storage.records`, which shows a record before it's stored. The warning that storage is full isn't a slot's own notice, which stays away once it's dismissed. Nor is it a toast, which can be taken back only if it has a second button, and would stay over the controls in a corner.

@@ -151,8 +151,8 @@ h1 {
     --toasts-inset: 1rem auto auto 1rem;
   }
 
-  /* Stet's own notices are at the foot of the window, where a comparison has its first Open. */
-  :root:has(.comparison) #notices {
+  /* These are at the foot of the window, where a comparison has its first Open. */
+  :root:has(.comparison) :is(#notices, .unsaved) {
     inset-block: 1rem auto;
   }
 }

@@ -15,6 +15,7 @@ import ./views/progress { Progress }
 import ./views/sheet { Sheet }
 import ./views/shelf_panel { ShelfPanel }
 import ./views/stage { Stage }
+import ./views/unsaved_warning { UnsavedWarning }
 
 // All that can be downloaded is the finished line, as `save` claims.
 claim never uses Files.download except [plotting.save]
@@ -64,5 +65,6 @@ view Page() {
     <Comparison/>
     <dialog.ConfirmDialog/>
     <toasts.ToastList/>
+    <UnsavedWarning/>
   </main>
 }

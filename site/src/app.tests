@@ -1,7 +1,7 @@
 import test_tabs { BrowserTab, css, open_blank_tab, open_tab, role }
 import ./shelves { choose_and_keep, click_keep, newest_toast, open_with_triangles }
 import ./visits {
-  in_order, line_points, open_sketch, path_of, points_in, status, wait_for_line, wait_until,
+  in_order, line_points, open_sketch, path_of, points_in, says_unsaved, status, wait_for_line, wait_until,
 }
 
 with test_tabs
@@ -98,7 +98,7 @@ fn is_in_the_clear(tab: BrowserTab, button: Str) -> Bool {
   (right, bottom) = (box.x + box.width, box.y + box.height)
   box.y >= 0.0
     and bottom <= 800.0
-    and tab.bounding_boxes(css(".toast, #notices")).all(
+    and tab.bounding_boxes(css(".toast, .unsaved, #notices")).all(
       it => it.x >= right or it.x + it.width <= box.x or it.y >= bottom or it.y + it.height <= box.y
     )
 }
@@ -136,11 +136,16 @@ test "nor does the notice that the browser's storage is full" {
   tab = open_with_triangles(2)
   tab.resize(1280, 800)
   tab.set_storage_full(true)
-  tab.click("Wry")
-  expect tab.has_text(css("#notices"), "Your changes couldn't be saved")
-  for button in main_buttons { expect is_in_the_clear(tab, button) }
+  for choice in ["Wry", "A3", "A5"] {
+    if says_unsaved(tab) { tab.click("Dismiss") }
+    tab.click(choice)
+    expect says_unsaved(tab)
+    for button in main_buttons { expect is_in_the_clear(tab, button) }
+  }
 
   tab.click("Compare Take 1")
   tab.click("Compare Take 2")
-  expect tab.has_text(css("#notices"), "Your changes couldn't be saved") and can_see_both_opens(tab)
+  expect says_unsaved(tab) and can_see_both_opens(tab)
+  tab.click("Dismiss")
+  expect not says_unsaved(tab) and tab.count(css(".compared")) == 2
 }

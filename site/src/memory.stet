@@ -6,6 +6,7 @@ import ./choices { Choices }
 import ./frozen { Frost }
 import ./line/geometry { Point }
 import ./line/stipple { Area }
+import ./unsaved
 
 // Frozen points belong with the face that they were frozen on, so neither is ever kept alone.
 pub data Work is Json { choices: Choices, frost: Frost }
@@ -31,16 +32,26 @@ pub proof fn reads_back(work: Work, earlier: Choices) {
   }
 }
 
-live own = storage.slot("work", Work { choices: Choices {}, frost: Frost {} }, area: :session)
-live latest = storage.slot("frost", Latest {})
+live own = storage.slot("work", Work { choices: Choices {}, frost: Frost {} }, area: :session, shows_notice: false)
+live latest = storage.slot("frost", Latest {}, shows_notice: false)
 live earlier_choices = storage.slot("choices", Choices {})
+
+// Whether this tab's last change wasn't stored for a new visit, which a reload doesn't mend.
+live is_ahead = storage.slot("ahead", false, area: :session, shows_notice: false)
 
 pub live kept = @own.found else @latest.value.work(@earlier_choices.value)
 
 // Even a tab that has changed nothing comes back as it was.
-task keep_first_work { @own.set(@kept) }
+task keep_first_work {
+  @own.set(@kept)
+  report()
+}
 
 pub fn keep(work: Work) {
   @own.set(work)
   @latest.set(Latest.of(work))
+  @is_ahead.set(@latest.has_failed)
+  report()
 }
+
+fn report() { unsaved.report(:portrait, @own.has_failed or @is_ahead.value) }

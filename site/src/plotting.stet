@@ -7,11 +7,12 @@ import ./plotter/machine { Machine }
 import ./plotter/route { route }
 import ./plotter/svg_file { draws, svg_file }
 import ./plotter/timing { Schedule, schedule }
+import ./unsaved
 
 // However long the plotter would take, its playback takes this long.
 const playback_ms = 20_000.0
 
-live kept_plotter = storage.slot("plotter", Machine {})
+live kept_plotter = storage.slot("plotter", Machine {}, shows_notice: false)
 pub live plotter = @kept_plotter.value
 
 // This is none until the line is finished.
@@ -50,6 +51,7 @@ pub fn adjust(change: fn(edit Machine)) {
   var changed = copy @plotter
   change(edit changed)
   @kept_plotter.set(changed)
+  unsaved.report(:plotter, @kept_plotter.has_failed)
 }
 
 pub type Format = svg | gcode
