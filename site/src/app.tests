@@ -1,7 +1,8 @@
 import test_tabs { BrowserTab, css, open_blank_tab, open_tab, role }
 import ./shelves { choose_and_keep, click_keep, newest_toast, open_with_triangles }
 import ./visits {
-  in_order, line_points, open_sketch, path_of, points_in, says_unsaved, status, wait_for_line, wait_until,
+  in_order, line_points, open_sketch, path_of, points_in, says_unsaved, status, wait_for_line,
+  wait_until,
 }
 
 with test_tabs

@@ -32,7 +32,13 @@ pub proof fn reads_back(work: Work, earlier: Choices) {
   }
 }
 
-live own = storage.slot("work", Work { choices: Choices {}, frost: Frost {} }, area: :session, shows_notice: false)
+live own = storage.slot(
+  "work",
+  Work { choices: Choices {}, frost: Frost {} },
+  area: :session,
+  shows_notice: false,
+)
+
 live latest = storage.slot("frost", Latest {}, shows_notice: false)
 live earlier_choices = storage.slot("choices", Choices {})
 
@@ -54,4 +60,6 @@ pub fn keep(work: Work) {
   report()
 }
 
-fn report() { unsaved.report(:portrait, @own.has_failed or @is_ahead.value) }
+fn report() {
+  unsaved.report(:portrait, @own.has_failed or @is_ahead.value)
+}
