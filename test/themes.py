@@ -1,6 +1,7 @@
 #!/usr/bin/env python3
-"""Looks at the built page's pixels under contrast themes, which a page test can't turn on."""
-import functools, http.server, json, os, shutil, subprocess, sys, tempfile, threading, time
+"""Looks at the built page's pixels under every kind of theme, which a page test can't turn on."""
+import functools, http.server, itertools, json, math, os, shutil, subprocess, sys, tempfile
+import threading, time
 
 COLORS_IN = """async base64 => {
     const bytes = Uint8Array.from(atob(base64), it => it.charCodeAt(0))
@@ -51,10 +52,10 @@ class Tab:
         assert "exceptionDetails" not in reply, reply
         return reply["result"].get("value")
 
-    def wait_for(self, selector):
+    def wait_for(self, condition):
         deadline = time.monotonic() + 120
-        while not self.run(f"!!document.querySelector({selector!r})"):
-            assert time.monotonic() < deadline, f"{selector} never came"
+        while not self.run(condition):
+            assert time.monotonic() < deadline, f"{condition} never held"
             time.sleep(0.05)
 
     def click(self, label):
@@ -94,27 +95,64 @@ def contrast(light, dark):
     return (luminance(light) + 0.05) / (luminance(dark) + 0.05)
 
 
-THEMES = {
-    "a dark contrast theme": ("active", "dark", False),
-    "a light contrast theme": ("active", "light", False),
-}
+# Whether colors are forced, the color scheme, and whether the browser darkens pages by itself.
+THEMES = list(itertools.product(["none", "active"], ["light", "dark"], [False, True]))
 
+INK, RED, BLUE = (0x1b, 0x1a, 0x24), (0xe0, 0x40, 0x2a), (0x2b, 0x8f, 0xd0)
 FINISHED = ".watch:enabled"
+
+# The page gets no frames while `isStopped` holds, so that a passing stage can be looked at.
+STOPPER = """{
+    const request = requestAnimationFrame
+    window.isStopped = () => false
+    window.requestAnimationFrame = next =>
+        request(time => isStopped() ? requestAnimationFrame(next) : next(time))
+}"""
+
+
+def run_until(tab, selector, *clicks, least_size=1):
+    """Runs the page until the selector finds an element with that much markup, and stops it."""
+    size = f"document.querySelector({selector!r})?.outerHTML.length"
+    tab.run(f"isStopped = () => {size} >= {least_size}")
+    for label in clicks:
+        tab.click(label)
+    tab.wait_for("isStopped()")
+
+
+def faults_in(tab, scene, picture, marks, zooms=True):
+    """Under every theme, the picture is mostly light paper, with marks of each of these colors."""
+    for theme in THEMES:
+        tab.set_theme(*theme)
+        colors = tab.colors(picture, 0.1)
+        ratio = contrast(colors[0], INK)
+        if ratio < 7:
+            yield f"{scene}, {theme}: the paper's contrast with the ink is {ratio:.1f} to 1"
+        for mark in marks:
+            if not any(math.dist(mark, it) < 24 for it in colors):
+                yield f"{scene}, {theme}: nothing has the color {mark}"
+
+        if zooms:
+            button = sorted(tab.colors(f"{picture} .zoomable-buttons button", 0.2), key=luminance)
+            if contrast(button[-1], button[0]) < 7:
+                yield f"{scene}, {theme}: the button that zooms in can't be seen"
 
 
 def faults(tab):
-    tab.click("Sketch")
-    tab.wait_for(FINISHED)
-    for name, theme in THEMES.items():
-        tab.set_theme(*theme)
-        colors = tab.colors(".sheet", 0.1)
-        ratio = contrast(colors[0], min(colors, key=luminance))
-        if ratio < 7:
-            yield f"under {name}, the line's contrast with its paper is {ratio:.1f} to 1"
-
-        button = sorted(tab.colors(".sheet .zoomable-buttons button", 0.2), key=luminance)
-        if contrast(button[-1], button[0]) < 7:
-            yield f"under {name}, the button that zooms in can't be seen"
+    run_until(tab, ".points", "Sketch")
+    yield from faults_in(tab, "the points", ".sheet", [INK])
+    run_until(tab, ".crossed", least_size=300)
+    yield from faults_in(tab, "the crossings", ".sheet", [INK, RED])
+    run_until(tab, FINISHED)
+    yield from faults_in(tab, "the finished line", ".sheet", [INK])
+    run_until(tab, ".take", "Keep this take", "Freeze the eyes")
+    yield from faults_in(tab, "the frozen eyes", ".sheet", [INK, BLUE])
+    run_until(tab, ".drawn", "Watch the pen", least_size=3000)
+    yield from faults_in(tab, "the playback", ".sheet", [INK, RED])
+    run_until(tab, FINISHED, "Glum")
+    run_until(tab, ".take + .take", "Keep this take")
+    yield from faults_in(tab, "a small picture", ".small-picture", [INK], zooms=False)
+    run_until(tab, ".large-picture", "Compare Take 1", "Compare Take 2")
+    yield from faults_in(tab, "a comparison", ".large-picture", [INK])
 
 
 def main():
@@ -128,8 +166,10 @@ def main():
         try:
             tab.call("Emulation.setDeviceMetricsOverride",
                      width=1280, height=800, deviceScaleFactor=2, mobile=False)
+            tab.call("Page.enable")
+            tab.call("Page.addScriptToEvaluateOnNewDocument", source=STOPPER)
             tab.call("Page.navigate", url=f"http://127.0.0.1:{server.server_port}/")
-            tab.wait_for(".sheet")
+            tab.wait_for("!!document.querySelector('.sheet')")
             found = list(faults(tab))
         finally:
             tab.close()
