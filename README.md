@@ -6,6 +6,7 @@ It's a web page of HTML and SVG, written in Stet. Stet's pages are experimental,
 
     stet run --watch    # serves it at http://127.0.0.1:8080, and needs Node 22.15 or later
     stet test           # runs the tests, some of them in Chromium
+    stet test --scripts # also checks the colors under contrast themes, and needs Python 3
     stet prove          # proves the claims
     stet release        # writes the site to site/dist
 
@@ -66,6 +67,7 @@ The face, the light, the scatter, the evenness of the spacing and the drawing ti
 - Frozen circles can leave fewer than three points, or only a straight row. No loop can go through those without running back over itself, so the page says so, and has nothing to play or save.
 - The shelf is below the sheet and its stages in any window, and neither ever covers the other. In two columns, the sheet stays beside the controls as they scroll. *Open* brings the sheet into view.
 - Scrolling never changes the portrait or the plotter's settings. A finger sets a slider once it goes sideways, or when it lifts from a tap. A tap that only stops a gliding page sets nothing, and a drag that the browser takes over or interrupts is put back.
+- The sheet and the takes' pictures are dark ink on light paper under any theme, and the marks on the sheet keep their colors.
 - Each tab has its own portrait, which a reload brings back. A new visit starts from one portrait, the one that was changed last, so the others go when their tabs are closed. The plotter's settings are shared.
 - A portrait is stored whole or not at all. If a change doesn't fit, its tab says so and goes on working, and a new visit gets the last portrait that did fit.
 - Every change that isn't stored, to the portrait or the plotter, brings the warning back. It shows once, and goes when it's dismissed or all that failed is stored, which takes another change to the portrait, the plotter or both, whichever failed. A reload shows it again if the tab's portrait still isn't stored.

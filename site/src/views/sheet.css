@@ -14,6 +14,11 @@ svg {
   width: 100%;
 }
 
+.paper {
+  fill: var(--paper);
+  stroke: none;
+}
+
 path {
   fill: none;
   stroke: var(--ink);

@@ -12,7 +12,14 @@ import ./frost { Place }
 
 // The bare paper round the drawing, in the sheet's units.
 const margin = 200
-pub const paper_box = "{-margin} {-margin} {sheet_width + 2 * margin} {sheet_height + 2 * margin}"
+const paper_width = sheet_width + 2 * margin
+const paper_height = sheet_height + 2 * margin
+pub const paper_box = "{-margin} {-margin} {paper_width} {paper_height}"
+
+// A theme may darken any box's background, but it leaves a shape alone, as it does the ink.
+pub view BarePaper() {
+  <rect class="paper" x={-margin} y={-margin} width={paper_width} height={paper_height}/>
+}
 
 pub view Sheet() {
   live stage = easel.picture.stage
@@ -30,6 +37,7 @@ pub view Sheet() {
         on.pointerup={frost.finish_circle(event)}
         on.pointercancel={frost.stop_circling()}
       >
+        <BarePaper/>
         <frost.Areas/>
         if @shows_points { <Points/> }
         <path
@@ -49,7 +57,7 @@ pub view Sheet() {
 
 // The place that's under the pointer, however far the sheet is zoomed.
 fn place_of(event: PointerEvent) -> Place {
-  scale = F64(sheet_width + 2 * margin) / event.width
+  scale = F64(paper_width) / event.width
   Place { x: event.x * scale - F64(margin), y: event.y * scale - F64(margin) }
 }
 

@@ -10,12 +10,13 @@ import ../takes/shelving { Entry }
 import ../takes/taken { Take }
 import ./comparison { stop_comparing }
 import ./plotter_panel { unknown }
-import ./sheet { paper_box }
+import ./sheet { BarePaper, paper_box }
 
 pub view Drawing(kept: Take, label: Str, line_width: F64) {
   live path = closed_line(kept.plot.tour.stops())
 
   <svg class="drawing" viewBox={paper_box} role="img" aria-label={label}>
+    <BarePaper/>
     <path d={@path} stroke-width={line_width}/>
   </svg>
 }
