@@ -238,3 +238,21 @@ test "a take that isn't even text is damaged too" {
   wait_for_shelf(tab)
   expect titles(tab) == ["Take 7"] and tab.is_visible("Damaged")
 }
+
+test "with no number left above the highest, nothing is kept until that take is removed" {
+  set_time_limit(120s)
+  tab = open_sketch()
+  tab.store_file("take/9223372036854775807/x", "x".bytes)
+  tab.reload()
+  wait_for_line(tab)
+  click_keep(tab)
+  expect newest_toast(tab)
+    == "There's no number left for a new take. Remove Take 9223372036854775807 first."
+  expect titles(tab) == ["Take 9223372036854775807"] and tab.is_visible("Damaged")
+  tab.click("Save as SVG")
+  expect tab.downloads().size == 1
+
+  remove(tab, Int.max_value())
+  click_keep(tab)
+  expect newest_toast(tab) == "Kept as Take 1." and picture_of(tab, 1) == path_of(tab, ".line")
+}
