@@ -14,6 +14,7 @@ fn Entry.repeats(self, offered: Take) -> Bool {
 }
 
 pub fn verdict_on(offered: Take, entries: [Entry]) -> Verdict {
+  claim never panics
   spec is_new = not entries.any(entry => entry.repeats(offered))
   claim match result {
     :there_already(number) => any entry in entries {
@@ -38,4 +39,8 @@ pub fn verdict_on(offered: Take, entries: [Entry]) -> Verdict {
 // take is ever written over, or removed in place of an earlier one that had its number.
 pub fn key_for(number: Int, id: Str) -> Text { "{key_prefix}{number}/{id}" }
 
-pub fn number_in(key: Str) -> Int? { (try key.strip_prefix(key_prefix)).cut('/').0.to_int() }
+pub fn number_in(key: Str) -> Int? {
+  claim never panics
+
+  (try key.strip_prefix(key_prefix)).cut('/').0.to_int()
+}
