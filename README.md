@@ -47,7 +47,7 @@ Below, a *sound* line is a loop of three points or more, in which no stroke runs
 | A take never changes. | A stored take never reads back as other choices, other points or another order. Opening puts its line and its choices on the sheet together, or changes neither. Only keeping and removing write to the shelf, and removing waits for a yes. | That keeping leaves the other takes alone. That an opened line stays on the sheet, and doesn't grow again. That the take which is kept, opened or removed is the one that you meant. |
 | Opening a take never moves, adds or removes a point in a frozen area. | A take opens only if it has just the points that are held in every frozen circle, and the circles stay as they are. The check behind "Needs a thaw" asks the same question. | That the check is given the current frozen points, and that a take which passes does open. That opening ends the playback and the comparison. |
 | Whatever was stored, only a sound line can be saved. | A stored take can be opened only if its line is sound and repeats no point. That's checked each time that it's read. | That just the spoiled takes are called damaged, and that the rest still work. |
-| The shelf holds twelve, and numbers them in order. | The check before keeping passes a take just when the list that it's given has fewer than twelve, and not this one. It picks the number one above the highest there, or 1. | That the list is the whole shelf, even when several tabs keep at once. That just the takes which pass are kept, under that number, if the browser will store them. What counts as the same take, there and for "On the sheet". |
+| The shelf holds twelve, and numbers them in order. | The check before keeping passes a take just when the list that it's given has fewer than twelve, doesn't have this one, and leaves a number above its highest. It picks the number one above the highest there, or 1. Neither that check nor reading a number from a key can crash, whatever the keys are. | That the list is the whole shelf, even when several tabs keep at once. That just the takes which pass are kept, under that number, if the browser will store them. What counts as the same take, there and for "On the sheet". |
 | A comparison lists just the choices that differ. | A setting is listed just when its two values differ, and the list is empty only if all the choices are the same. | Each setting's name and value. |
 
 **The gap in the frozen rule's proof.** Only site/src/easel.stet can change the page's portrait, and each of its five ways to do so is proved. But a sixth that's added to that file could replace the portrait, and no proof would object. So every page test also checks, after every event, that the frozen points are those of the last freeze or thaw.
@@ -98,7 +98,7 @@ These three must always hold:
 And the others:
 
 - A take is a finished line with its face, lamp and detail. It has no frozen circles, and its drawing time is for the plotter as it's set now. While a plotter's slider is moving, the times show "…". The small pictures ignore the pen's width.
-- A new take is numbered one above the highest on the shelf, so the highest number is used again once its take is removed. Numbers never change.
+- A new take is numbered one above the highest on the shelf, so the highest number is used again once its take is removed. Numbers never change. If no number is left above the highest, nothing is kept, and the page says to remove that take first.
 - The same line with the same choices is kept only once. Two lines are the same if the pen makes the same stops in the same order.
 - The shelf holds twelve, and no take makes way for another. If it's full, or the browser can't store a take, the page says so each time.
 - All tabs share the shelf, and take turns to add to it. A browser allows that only over https or on localhost. Elsewhere, two tabs that keep at the same moment lose nothing, but may share a number or overfill the shelf.

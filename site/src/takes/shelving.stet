@@ -7,7 +7,11 @@ pub const key_prefix = "take/"
 // `kept` is none if the take is damaged. It still has a number, since that's in its key.
 pub data Entry { key: Text, number: Int, kept: Take? }
 
-pub type Verdict = added(number: Int) | there_already(number: Int) | full
+pub type Verdict =
+  | added(number: Int)
+  | there_already(number: Int)
+  | no_number_above(highest: Int)
+  | full
 
 fn Entry.repeats(self, offered: Take) -> Bool {
   @kept is some(kept) and kept.is_same_as(offered.choices, offered.plot)
@@ -20,7 +24,9 @@ pub fn verdict_on(offered: Take, entries: [Entry]) -> Verdict {
     :there_already(number) => any entry in entries {
       entry.number == number and entry.repeats(offered)
     }
-    :full => is_new and entries.size >= 12
+    :no_number_above(highest) =>
+      is_new and highest == Int.max_value() and entries.any(it => it.number == highest)
+    :full => is_new and entries.size >= 12 and entries.all(it => it.number < Int.max_value())
     :added(number) => is_new
       and entries.size < 12
       and (every entry in entries { entry.number < number })
@@ -31,8 +37,10 @@ pub fn verdict_on(offered: Take, entries: [Entry]) -> Verdict {
     return :there_already(entry.number)
   }
 
-  if entries.size >= most_takes { return :full }
-  :added((entries.map(entry => entry.number).max() else 0) + 1)
+  // This comes before a full shelf, since removing any other take wouldn't help.
+  highest = entries.map(entry => entry.number).max() else 0
+  next = highest.checked_add(1) else return :no_number_above(highest)
+  if entries.size >= most_takes { :full } else { :added(next) }
 }
 
 // A number may be used again once its take is gone, but a key never is, since `id` is random. So no

@@ -29,6 +29,15 @@ test "a damaged take keeps its number and its place" {
   expect verdict_on(triangle(3), damaged) == :full
 }
 
+test "the highest number of all can be used, and then its take has to go, even from a full shelf" {
+  last = Entry { key: "junk", number: Int.max_value(), kept: none }
+  expect verdict_on(triangle(50), [Entry { ..last, number: last.number - 1 }])
+    == :added(last.number)
+  for others in [twelve[..0], twelve[1..]] {
+    expect verdict_on(triangle(50), shelf_of(others) + [last]) == :no_number_above(last.number)
+  }
+}
+
 test "a key gives back its number" (number: Int, id: Text) {
   expect number_in(key_for(number, id)) == number
 }
