@@ -6,7 +6,7 @@ It's a web page of HTML and SVG, written in Stet. Stet's pages are experimental,
 
     stet run --watch    # serves it at http://127.0.0.1:8080, and needs Node 22.15 or later
     stet test           # runs the tests, some of them in Chromium
-    stet test --scripts # also checks the colors under contrast themes, and needs Python 3
+    stet test --scripts # also checks the colors under each kind of theme, and needs Python 3
     stet prove          # proves the claims
     stet release        # writes the site to site/dist
 
@@ -26,8 +26,8 @@ The browser keeps your choices, the frozen points and the shelf for your next vi
 
 All the proofs share three limits:
 
-- **The screen is only tested.** That means what's drawn, the messages, and that each button, key and drag does what it should.
-- **Storing is only tested.** That means that each change and each take reaches the browser's storage, and that the right one comes back.
+- **The screen is only tested.** That means the layout, the colors, what's drawn, the messages, and that each button, key and drag does what it should.
+- **Storing is only tested.** That means that each change and each take reaches the browser's storage, that the page warns if it doesn't, and that the right one comes back.
 - **A proof says nothing about a step that crashes.** Those about the page's state also assume that Stet's experimental pages work as described.
 
 Below, a *sound* line is a loop of three points or more, in which no stroke runs back along the one before, and no other two strokes meet. A *retry* spaces and joins the points again, when a crossing is too slight to untangle.
@@ -60,9 +60,11 @@ The face, the light, the scatter, the evenness of the spacing and the drawing ti
 - A frozen area belongs to the sheet. If the head turns, the frozen eyes stay behind, and the page says so.
 - A freeze during *Scatter* or *Space* finishes the spacing first, which stalls the page for about half a second, or a few seconds for the darkest engraving. Whatever you do next comes after the freeze. From *Join* onward, and at a dead end, a freeze takes hold at once and leaves the line alone. Points that are frozen already stay where they are, even uneven ones from an earlier visit.
 - Thawing grows the line again. *Reset* puts back the face and the lamp, and thaws nothing. Neither asks first.
+- A double click on a button that freezes or thaws counts as two clicks. The keys' circle starts in the middle of the sheet, even if that's out of view, and a pinch after *Freeze a circle* draws a circle.
 - The detail sets how close the points are in black, so a darker picture has more of them and takes longer, both to grow and to plot.
 - The time assumes that the pen speeds up and brakes at a steady rate, takes a corner at its top speed times the cosine of the turn, and stops for a right angle or sharper. It leaves out the trip to the first point.
-- A touch counts as a crossing, and so does a stroke that runs back along the one before it. The pen's width doesn't count, so a thick pen can merge strokes that are close.
+- A touch counts as a crossing, and so does a stroke that runs back along the one before it. The pen's width doesn't count, so a thick pen can merge strokes that are close, and gets no warning.
+- Now and then a long straight stroke crosses bare paper. It shows on the sheet before you plot.
 - A move has to save six thousandths of a unit, on a sheet 4,000 wide, which is more than rounding could explain. If a crossing is too slight for that, the free points get another round of spacing, and are joined again. After five such retries the page gives up, leaves the crossing in red, and suggests thawing. A retry moves the free points, so a freeze before one and a freeze after it can hold different points.
 - Frozen circles can leave fewer than three points, or only a straight row. No loop can go through those without running back over itself, so the page says so, and has nothing to play or save.
 - The shelf is below the sheet and its stages in any window, and neither ever covers the other. In two columns, the sheet stays beside the controls as they scroll. *Open* brings the sheet into view.
@@ -70,6 +72,7 @@ The face, the light, the scatter, the evenness of the spacing and the drawing ti
 - The sheet and the takes' pictures are dark ink on light paper under any theme, and the marks on the sheet keep their colors.
 - Each tab has its own portrait, which a reload brings back. A new visit starts from one portrait, the one that was changed last, so the others go when their tabs are closed. The plotter's settings are shared.
 - A portrait is stored whole or not at all. If a change doesn't fit, its tab says so and goes on working, and a new visit gets the last portrait that did fit.
+- A browser that's killed can lose the latest choices and circles.
 - Every change that isn't stored, to the portrait or the plotter, brings the warning back. It shows once, and goes when it's dismissed or all that failed is stored, which takes another change to the portrait, the plotter or both, whichever failed. A reload shows it again if the tab's portrait still isn't stored.
 
 ## The G-code's rules
@@ -82,10 +85,10 @@ These two must always hold:
 And the others:
 
 - It can be saved just when the SVG can, and has the SVG's name, but ends in `.gcode`. Its first row gives the paper and the drawing time as the page shows them.
-- The pen goes down where the SVG's path starts, and follows it the same way round, with a row for each stroke. Z5 is up and Z0 is down. F is the Speed in millimeters a minute, and the pen's width isn't in the file.
+- The pen goes down where the SVG's path starts, and follows it the same way round, with a row for each stroke. Z5 is up and Z0 is down. F is the Speed in millimeters a minute, and the pen's width isn't in the file. Nor does the file set or name the Acceleration.
 - X runs right and Y runs up, from the paper's bottom left corner. Places are in millimeters, rounded to the nearest tenth, and an exact half goes up.
 - **A line that rounding would spoil isn't rounded.** If tenths would make it cross or touch itself, or put two of its points in one place, every place in that file is exact, with up to three decimals, and the page says so. That's because only an uncrossed line may be saved. It takes a point within about 0.15 mm of another stroke. In a trial of random faces, that happened on some paper to 4 of 80 with frozen areas, and to none of 40 without.
-- In a 1280 by 800 window, both ways to save and *Keep this take* need no scrolling, and no message covers them, or either *Open* of a comparison. Messages are at the top left wherever the page has three columns. The notice that storage is full is at the foot of the window, or at its top during a comparison.
+- In a 1280 by 800 window, both ways to save and *Keep this take* need no scrolling, and no message covers them, or either *Open* of a comparison. Messages are at the top left wherever the page has three columns. The notice that storage is full is at the foot of the window, or at its top during a comparison. On a phone, a message may cover buttons for a few seconds.
 
 ## The shelf's rules
 
@@ -102,7 +105,7 @@ And the others:
 - The same line with the same choices is kept only once. Two lines are the same if the pen makes the same stops in the same order.
 - The shelf holds twelve, and no take makes way for another. If it's full, or the browser can't store a take, the page says so each time.
 - All tabs share the shelf, and take turns to add to it. A browser allows that only over https or on localhost. Elsewhere, two tabs that keep at the same moment lose nothing, but may share a number or overfill the shelf.
-- A take is safe once the page says that it's kept. *Remove* asks first, and leaves the sheet alone.
+- A take is safe only once the page says that it's kept, and keeping waits until the shelf has been read. *Remove* asks first, and leaves the sheet alone.
 - A take opens only if it has exactly the points that are held in every frozen circle. Otherwise it's marked "Needs a thaw". Opening freezes and thaws nothing, and ends any growing, playback or comparison.
 - Opening counts as a change to the tab's portrait. A reload or a new visit gets the take's choices, and grows the line again.
 - A take is "On the sheet" just while the sheet has its very line and choices.
