@@ -13,9 +13,8 @@ fn bottom_of(tab: BrowserTab, target: Str) -> F64 {
   box.y + box.height
 }
 
-// A browser scrolls by whole pixels.
 fn is_in_view(tab: BrowserTab, target: Str, window_height: Int) -> Bool {
-  top_of(tab, target) > -1.0 and bottom_of(tab, target) < F64(window_height) + 1.0
+  top_of(tab, target) >= 0.0 and bottom_of(tab, target) <= F64(window_height)
 }
 
 fn is_shelf_below_sheet(tab: BrowserTab) -> Bool {

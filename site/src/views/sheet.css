@@ -59,3 +59,10 @@ path {
   stroke: var(--paper);
   stroke-width: 12;
 }
+
+/* In two columns, Open brings the sheet to where it stays beside the controls, if there's room. */
+@media (min-width: 721px) and (max-width: 1180px) and (min-height: 440px) {
+  .sheet {
+    scroll-margin-top: 20px;
+  }
+}
