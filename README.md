@@ -68,7 +68,7 @@ The face, the light, the scatter, the evenness of the spacing and the drawing ti
 - A move has to save six thousandths of a unit, on a sheet 4,000 wide, which is more than rounding could explain. If a crossing is too slight for that, the free points get another round of spacing, and are joined again. After five such retries the page gives up, leaves the crossing in red, and suggests thawing. A retry moves the free points, so a freeze before one and a freeze after it can hold different points.
 - Frozen circles can leave fewer than three points, or only a straight row. No loop can go through those without running back over itself, so the page says so, and has nothing to play or save.
 - The shelf is below the sheet and its stages in any window, and neither ever covers the other. In two columns, the sheet stays beside the controls as they scroll. *Open* brings the sheet into view.
-- Scrolling never changes the portrait or the plotter's settings. A finger sets a slider once it goes sideways, or when it lifts from a tap. A tap that only stops a gliding page sets nothing, and a drag that the browser takes over or interrupts is put back.
+- Scrolling never changes the portrait or the plotter's settings. A finger sets a slider once it goes sideways, or when it lifts from a tap. A drag that the browser takes over or interrupts is put back. A tap that only stops a gliding page sets nothing, which was tried by hand, since a page test has no gliding.
 - The sheet and the takes' pictures are dark ink on light paper under any theme, and the marks on the sheet keep their colors.
 - Each tab has its own portrait, which a reload brings back. A new visit starts from one portrait, the one that was changed last, so the others go when their tabs are closed. The plotter's settings are shared.
 - A portrait is stored whole or not at all. If a change doesn't fit, its tab says so and goes on working, and a new visit gets the last portrait that did fit.

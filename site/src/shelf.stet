@@ -91,8 +91,10 @@ fn store(offered: Take) {
   if @reading == :refused { return say_not_kept() }
   match verdict_on(offered, @entries) {
     :there_already(number) => toasts.show("This line is on the shelf already, as Take {number}.")
-    :no_number_above(highest) =>
-      toasts.show("There's no number left for a new take. Remove Take {highest} first.", kind: :warning)
+    :no_number_above(highest) => toasts.show(
+      "There's no number left for a new take. Remove Take {highest} first.",
+      kind: :warning,
+    )
     :full =>
       toasts.show("The shelf is full, with {most_takes} takes. Remove one first.", kind: :warning)
     :added(number) => {

@@ -46,6 +46,7 @@ h3 {
   margin: 0;
   font-size: 1rem;
   font-weight: 400;
+  overflow-wrap: anywhere;
 }
 
 /* Each picture has a layer of its own, so that its thousands of strokes are painted only once. */
